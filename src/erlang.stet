@@ -15,6 +15,13 @@ const lanes = 32
 // How many groups a thread takes at a time.
 const batch_size = 32
 
+// How many circuits a search adds before it looks whether it's done.
+const steps_per_test = 8
+
+// The largest share of calls that may be blocked.
+pub type Target = Share where 0 < it < 1
+pub type Share = Decimal(9)
+
 // A link's circuits, and the load that they're offered in each hour, in erlangs.
 pub data TrunkGroup { circuits: Size, loads: List<F64> }
 
@@ -93,3 +100,60 @@ simd fn loads_to_blocking(edit values: [F64], circuits: [Int]) {
 inline fn add_circuit(inverse: F64, n: F64, per_erlang: F64) -> F64 {
   (n * per_erlang).mul_add(inverse, 1.0)
 }
+
+// A load in erlangs, and the blocking that's acceptable at it.
+pub data Demand { load: F64, target: Target }
+
+// Returns the fewest circuits that meet each demand's target, which is 0 only if it has no load.
+pub fn fewest_circuits(demands: [Demand]) -> List<Size> {
+  // A block of lanes runs until its slowest demand is met, so like loads go together.
+  var order = List.filled_by(demands.size, i => i)
+  order.sort_by(i => demands[i].load)
+  blocks = parallel.map(order.chunks(lanes).list(), block => count_circuits(demands, block))
+
+  var circuits = List<Size>.filled(demands.size, 0)
+  for at, i in order {
+    circuits[i] = blocks[at / lanes][at % lanes].to_int() else panic("a count is a whole number")
+  }
+
+  circuits
+}
+
+// Adds circuits to every lane until all have met their targets, and counts those that each needed.
+simd fn count_circuits(demands: [Demand], chosen: [Int]) -> [F64; lanes] {
+  require chosen.size <= lanes
+
+  // A lane that has no load needs nothing, so it has met its goal from the start.
+  var per_erlang = [0.0; lanes], goal = [0.0; lanes]
+  for k, i in chosen {
+    per_erlang[k] = 1.0 / demands[i].load
+    goal[k] = if demands[i].load > 0.0 { inverse_goal(demands[i].target) } else { 0.0 }
+  }
+
+  var inverse = [1.0; lanes], count = [0.0; lanes], n = 0.0
+  loop {
+    // The reciprocal never falls, so steps past the goal are harmless, and one test serves several.
+    for _ in 0..steps_per_test {
+      n += 1.0
+      for k in 0..lanes {
+        count[k] = if inverse[k] < goal[k] { n } else { count[k] }
+        inverse[k] = add_circuit(inverse[k], n, per_erlang[k])
+      }
+    }
+
+    var unmet: u64 = 0
+    for k in 0..lanes {
+      unmet |= if inverse[k] < goal[k] { 1 } else { 0 }
+    }
+
+    if unmet == 0 { return count }
+  }
+}
+
+pub fn meets(share_blocked: F64, target: Target) -> Bool {
+  share_blocked <= 1.0 / inverse_goal(target)
+}
+
+// The least 1/B that meets a target. The slack keeps a rounding error from buying a module where
+// blocking equals the target exactly, as it does for 3 erlangs on one circuit at 0.75.
+fn inverse_goal(target: Target) -> F64 { (1.0 - 1e-12) / F64(target) }

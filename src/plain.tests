@@ -8,5 +8,17 @@ pub fn blocking(circuits: Int, load: F64) -> F64 {
   share
 }
 
+// Blocking that equals the target, but for rounding, meets it.
+pub fn meets(circuits: Int, load: F64, target: F64) -> Bool {
+  blocking(circuits, load) <= target * (1.0 + 1e-12)
+}
+
+// Tries one module after another, in every hour.
+pub fn circuits_for(loads: [F64], target: F64, module: Int) -> Int {
+  var circuits = 0
+  while not loads.all(load => meets(circuits, load, target)) { circuits += module }
+  circuits
+}
+
 // The two versions round differently, and the program's reaches 0 a little sooner.
 pub fn agrees(a: F64, b: F64) -> Bool { (a - b).abs() <= 1e-11 * b.abs() + 1e-300 }
