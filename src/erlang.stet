@@ -101,6 +101,12 @@ inline fn add_circuit(inverse: F64, n: F64, per_erlang: F64) -> F64 {
   (n * per_erlang).mul_add(inverse, 1.0)
 }
 
+// The erlangs that are blocked. Some of any load always is, so too little for a float is rounded
+// up. Otherwise a link that only takes overflow would seem unused, and get no circuits.
+pub fn overflow(load: F64, share_blocked: F64) -> F64 {
+  if load > 0.0 { max(load * share_blocked, F64.smallest_normal()) } else { 0.0 }
+}
+
 // A load in erlangs, and the blocking that's acceptable at it.
 pub data Demand { load: F64, target: Target }
 
@@ -126,8 +132,10 @@ simd fn count_circuits(demands: [Demand], chosen: [Int]) -> [F64; lanes] {
   // A lane that has no load needs nothing, so it has met its goal from the start.
   var per_erlang = [0.0; lanes], goal = [0.0; lanes]
   for k, i in chosen {
-    per_erlang[k] = 1.0 / demands[i].load
-    goal[k] = if demands[i].load > 0.0 { inverse_goal(demands[i].target) } else { 0.0 }
+    if demands[i].load > 0.0 {
+      per_erlang[k] = 1.0 / demands[i].load
+      goal[k] = inverse_goal(demands[i].target)
+    }
   }
 
   var inverse = [1.0; lanes], count = [0.0; lanes], n = 0.0

@@ -49,6 +49,7 @@ test "groups keep their own answers across blocks of lanes and batches" {
 fn circuits_for(load: F64, target: Target) -> Size { fewest_circuits([Demand { load, target }])[0] }
 
 test circuits_for {
+  -0.0, 0.01       => 0
   0.0, 0.01        => 0
   5e-324, 0.01     => 1
   1.0, 0.999999999 => 1

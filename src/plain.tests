@@ -1,5 +1,6 @@
 // The plain version, which the tests compare the program with. It's written from the spec and the
 // textbook, a link and an hour at a time, and calls none of the program's calculations.
+import ./network { Link }
 
 pub fn blocking(circuits: Int, load: F64) -> F64 {
   if load == 0.0 { return 0.0 }
@@ -18,6 +19,38 @@ pub fn circuits_for(loads: [F64], target: F64, module: Int) -> Int {
   var circuits = 0
   while not loads.all(load => meets(circuits, load, target)) { circuits += module }
   circuits
+}
+
+// Each list has an item for each link, and a link's loads have one for each hour.
+pub data Settled { circuits: List<Int>, loads: List<List<F64>> }
+
+// Sizes every link, passes on its overflow, and repeats until no load changes.
+pub fn dimension(links: [Link]) -> Settled {
+  var loads = links.map(link => link.traffic)
+  loop {
+    circuits = List.filled_by(links.size, i => {
+      circuits_for(loads[i], F64(links[i].target), links[i].module_size)
+    })
+
+    next = with_overflow(links, circuits, loads)
+    if next == loads { return Settled { circuits, loads } }
+    loads = next
+  }
+}
+
+fn with_overflow(links: [Link], circuits: [Int], loads: [List<F64>]) -> List<List<F64>> {
+  var next = links.map(link => link.traffic)
+  for i, link in links {
+    onto = link.overflow else continue
+    for hour, load in loads[i] {
+      // No number of circuits blocks nothing at all, whatever a float makes of it.
+      if load > 0.0 {
+        next[onto][hour] += max(load * blocking(circuits[i], load), 1e-305)
+      }
+    }
+  }
+
+  next
 }
 
 // The two versions round differently, and the program's reaches 0 a little sooner.
