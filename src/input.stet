@@ -11,6 +11,14 @@ pub data Invalid { line: Size, message: Text }
 // Where a link was found, and the name of its overflow link, which may be on a later line.
 data Source { line: Size, overflow: Text }
 
+pub fn decode(bytes: [u8]) -> Str {
+  bytes.utf8() else {
+    good_lines = bytes.split('\n').list().find_where(line => line.utf8() is none)
+      else panic("no character spans two lines")
+    fail Invalid { line: good_lines + 1, message: "the text isn't UTF-8" }
+  }
+}
+
 // A link whose target is blank gets `default_target`.
 pub fn parse(text: Str, default_target: Target) -> Network {
   parse_rows(text, default_target) catch csv.ParseError(e) {

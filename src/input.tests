@@ -39,6 +39,8 @@ test "a byte-order mark, CR LF, blank lines and spaces around cells change nothi
 
 expect parse(header + "a,,1,1,,-0,0", 0.01).links[0].traffic[0].bits() == 0
 
+expect decode(['a', '\n', 0xe9, '\n']) fails Invalid { line: 2, message: "the text isn't UTF-8" }
+
 test refusal {
   ""                                        => "1: there's no header"
   "link,overflow,module,price,target\n"     => "1: the header has to be link,overflow,module,price,target and then a name for each hour"

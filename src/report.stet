@@ -1,0 +1,89 @@
+// Words a plan for the engineer.
+import unicode { Align }
+import ./erlang { Target }
+import ./network { Network }
+import ./plan { Plan, busiest_hour }
+
+type Percent = Decimal(7)  // Holds any Target exactly.
+
+const approximation_note = """
+  ~ Overflow figures are approximate, and so are the sizes and costs that follow from them.
+    Overflow is treated as random traffic, but it comes in bursts, so expect more blocking on
+    the links that take it.
+  """
+
+pub fn text(network: Network, plan: Plan) -> Text {
+  style = Style.of(network)
+  [summary(network, plan), sizes(network, plan, style), "{approximation_note}\n"].join("\n")
+}
+
+fn summary(network: Network, plan: Plan) -> Text {
+  var offered = List.filled(network.hours.size, 0.0)
+  for link in network.links {
+    for hour, erlangs in link.traffic { offered[hour] += erlangs }
+  }
+
+  busiest = busiest_hour(offered)
+  unicode.format_table(
+    [
+      ["Links", network.links.size.with_commas()],
+      ["Circuits", plan.links.sum(link => Int(link.equipment.circuits)).with_commas()],
+      ["Cost", plan.cost.text().with_commas()],
+      ["Busiest hour", "{network.hours[busiest]}, with {offered[busiest].to_fixed(2)} erlangs"],
+    ],
+    [],
+  )
+}
+
+fn sizes(network: Network, plan: Plan, style: Style) -> Text {
+  var rows: List<List<Text>> = [
+    [
+      "link", "overflow", "modules", "circuits", "cost", "busiest hour", "erlangs", "blocking",
+      "target",
+    ],
+  ]
+
+  for number, sized in plan.links {
+    link = network.links[number]
+    mark = approximate(style.takes_overflow[number])
+    rows.push([
+      link.name,
+      if link.overflow is some(onto) { network.links[onto].name } else { "-" },
+      "{sized.equipment.modules} x {sized.equipment.module_size}",
+      "{sized.equipment.circuits}",
+      "{sized.equipment.cost}",
+      network.hours[sized.busiest_hour],
+      "{mark}{sized.loads[sized.busiest_hour].to_fixed(2)}",
+      "{mark}{style.percent(sized.blocking[sized.busiest_hour])}",
+      "{percent(link.target)}%",
+    ])
+  }
+
+  alignments: List<Align> = [:left, :left, :right, :right, :right, :left, :right, :right, :right]
+  "Sizes, with each link's load and blocking in its busiest hour\n"
+    + unicode.format_table(rows, alignments)
+}
+
+// How to show figures, which depends on the whole network.
+type Style { takes_overflow: List<Bool>, percent_places: Size }
+
+fn Style.of(network: Network) -> Style {
+  // With fewer places than a target has, blocking that meets it could be rounded to above it.
+  var takes_overflow = List.filled(network.links.size, false), percent_places: Size = 3
+  for link in network.links {
+    if link.overflow is some(onto) { takes_overflow[onto] = true }
+    if percent(link.target).cut('.').1 is some(digits) {
+      percent_places = max(percent_places, digits.size)
+    }
+  }
+
+  Style { takes_overflow, percent_places }
+}
+
+fn Style.percent(self, share: F64) -> Text { "{(100.0 * share).to_fixed(@percent_places)}%" }
+
+fn percent(target: Target) -> Text { Percent.units(target.units).text().without_trailing_zeros() }
+
+fn approximate(is_approximate: Bool) -> Str {
+  if is_approximate { "~" } else { "" }
+}

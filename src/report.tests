@@ -1,0 +1,31 @@
+import ./plan { dimension }
+import ./samples
+
+fn report_on(rows: [Str]) -> Text {
+  network = samples.of_rows(rows)
+  text(network, dimension(network))
+}
+
+// The rows that begin with a link's name, with one space between cells.
+fn rows_for(report: Str, name: Str) -> List<Text> {
+  report.lines()
+    .filter(line => line.starts_with("{name} "))
+    .map(line => line.words().list().join(" "))
+}
+
+test "just the figures that include overflow are marked, and the mark is explained" {
+  report = report_on(["a,b,1,5,0.5,1,0", "b,,1,5,0.5,0.5,0", "c,,1,5,0.5,0,1"])
+  expect rows_for(report, "a")[0] == "a b 1 x 1 1 5.00 am 1.00 50.000% 50%"
+  expect rows_for(report, "b")[0] == "b - 1 x 1 1 5.00 am ~1.00 ~50.000% 50%"
+  expect rows_for(report, "c")[0] == "c - 1 x 1 1 5.00 pm 1.00 50.000% 50%"
+  expect report.contains("~ Overflow figures are approximate")
+}
+
+test "blocking is shown to as many places as the strictest target" {
+  expect rows_for(report_on(["a,,1,0,0.000000001,1,0"]), "a")[0]
+    == "a - 12 x 1 12 0.00 am 1.00 0.0000001% 0.0000001%"
+}
+
+test "a name can't send control characters to the terminal" {
+  expect not report_on(["a\u{1b}[2J,,1,0,,1,0"]).contains("\u{1b}")
+}
