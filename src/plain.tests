@@ -38,6 +38,16 @@ pub fn dimension(links: [Link]) -> Settled {
   }
 }
 
+// The loads that the whole network settles on if it has these circuits.
+pub fn loads_with(links: [Link], circuits: [Int]) -> List<List<F64>> {
+  var loads = links.map(link => link.traffic)
+  loop {
+    next = with_overflow(links, circuits, loads)
+    if next == loads { return loads }
+    loads = next
+  }
+}
+
 fn with_overflow(links: [Link], circuits: [Int], loads: [List<F64>]) -> List<List<F64>> {
   var next = links.map(link => link.traffic)
   for i, link in links {

@@ -1,0 +1,84 @@
+import ./plain
+import ./plan { dimension }
+import ./samples
+
+fn outages_of(rows: [Str]) -> List<Outage> {
+  network = samples.of_rows(rows)
+  each_link(network, dimension(network))
+}
+
+test "losing a final link loses all that it carried, and troubles no other link" {
+  expect outages_of(["a,,1,1,0.5,1,0"]) == [Outage { lost_link: 0, extra_lost: [0.5, 0.0] }]
+}
+
+test "a lost link's traffic goes to its overflow link, which keeps its size" {
+  // b's one circuit is offered 1.5 erlangs in place of 1, and loses 0.9 in place of 0.5.
+  outage = outages_of(["a,b,1,1,0.5,1,0", "b,,1,1,0.5,0.5,0.25"])[0]
+  expect plain.agrees(outage.extra_lost[0], 0.4) and outage.extra_lost[1] == 0.0
+  expect outage.links_over_target == 1
+  expect outage.worst_hit is some(hit) and hit.link == 1 and plain.agrees(hit.blocking, 0.6)
+}
+
+test "a link with circuits to spare absorbs the surge" {
+  expect outages_of(["a,b,1,1,,1,1", "b,c,120,1,,0,0", "c,,1,1,,5,5"])[0]
+    == Outage { lost_link: 0, extra_lost: [0.0, 0.0] }
+}
+
+test "losing an unused link changes nothing" {
+  expect outages_of(["a,b,1,1,,0,0", "b,,1,1,,0,0"]).all(outage => {
+    outage.extra_lost == [0.0, 0.0] and outage.links_over_target == 0
+  })
+}
+
+fn carried_by_all(circuits: [Int], loads: [List<F64>], hour: Size) -> F64 {
+  var total = 0.0
+  for i, hourly in loads {
+    total += hourly[hour] * (1.0 - plain.blocking(circuits[i], hourly[hour]))
+  }
+
+  total
+}
+
+// The plain version takes the link's circuits away, and works out the whole network again. It
+// counts what's carried and not what's lost, so they agree only if no traffic vanishes.
+fn expect_plain_outage(network: Network, usual: plain.Settled, outage: Outage) {
+  var circuits = copy usual.circuits
+  circuits[outage.lost_link] = 0
+  loads = plain.loads_with(network.links, circuits)
+  for hour in 0..network.hours.size {
+    before = carried_by_all(usual.circuits, usual.loads, hour)
+    expect outage.extra_lost[hour] >= 0.0
+    expect outage.extra_lost[hour].is_near(before - carried_by_all(circuits, loads, hour), 1e-9)
+  }
+
+  var overloads = Map<Int, F64>()
+  for i, link in network.links {
+    if i != outage.lost_link
+        and loads[i].any(load => not plain.meets(circuits[i], load, F64(link.target))) {
+      overloads[i] =
+        loads[i].map(load => plain.blocking(circuits[i], load)).max() else panic("there are hours")
+    }
+  }
+
+  expect outage.links_over_target == overloads.size
+  expect (outage.worst_hit is none) == overloads.is_empty()
+  if outage.worst_hit is some(hit) {
+    expect overloads.get(hit.link) is some(share) and plain.agrees(hit.blocking, share)
+    expect overloads.all((_, share) => share <= hit.blocking + 1e-11)
+  }
+}
+
+fn expect_plain_outages(network: Network) {
+  outages = each_link(network, dimension(network))
+  expect outages.map(outage => Int(outage.lost_link)) == List.filled_by(network.links.size, i => i)
+  usual = plain.dimension(network.links)
+  for outage in outages { expect_plain_outage(network, usual, outage) }
+}
+
+test "outages in small networks match the plain version" (seed: u64, links: u8, hours: u8) {
+  expect_plain_outages(samples.generated(seed, 1 + links % 10, 1 + hours % 3))
+}
+
+test "outages in several batches match the plain version" {
+  expect_plain_outages(samples.generated(2, 2 * batch_size + 5, 2))
+}
