@@ -4,6 +4,7 @@ import system
 import ./equipment { TooCostly }
 import ./erlang { Target }
 import ./input { Invalid }
+import ./outage
 import ./plan
 import ./report
 
@@ -25,7 +26,8 @@ table Exit    | code: u8 {
 
 fn report_for(bytes: [u8], default_target: Target) -> Text {
   network = input.parse(input.decode(bytes), default_target)
-  report.text(network, plan.dimension(network))
+  sized = plan.dimension(network)
+  report.text(network, sized, outage.each_link(network, sized))
 }
 
 fn stop(exit: Exit, message: Str) -> u8 {

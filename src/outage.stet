@@ -2,6 +2,7 @@
 //
 // Only the links along the lost one's overflow route can be affected. So what it would have carried
 // is followed down that route as a surge, and each link passes on the part that it can't carry.
+import math
 import parallel
 import ./erlang { TrunkGroup }
 import ./network { Network }
@@ -16,6 +17,9 @@ pub data Outage {
   links_over_target: Size = 0,
   worst_hit: Overload? = none,  // The one of those that blocks most, or the first if they tie.
 }
+
+// The extra traffic that's lost in all hours, in erlang-hours.
+pub fn Outage.total_lost(self) -> F64 { math.sum(@extra_lost) }
 
 // A link that misses its target, with its blocking in its worst hour.
 pub data Overload { link: Size, blocking: F64 }

@@ -2,6 +2,7 @@
 import unicode { Align }
 import ./erlang { Target }
 import ./network { Network }
+import ./outage { Outage }
 import ./plan { Plan, busiest_hour }
 
 type Percent = Decimal(7)  // Holds any Target exactly.
@@ -12,9 +13,14 @@ const approximation_note = """
     the links that take it.
   """
 
-pub fn text(network: Network, plan: Plan) -> Text {
+pub fn text(network: Network, plan: Plan, outages: [Outage]) -> Text {
   style = Style.of(network)
-  [summary(network, plan), sizes(network, plan, style), "{approximation_note}\n"].join("\n")
+  [
+    summary(network, plan),
+    sizes(network, plan, style),
+    losses(network, outages, style),
+    "{approximation_note}\n",
+  ].join("\n")
 }
 
 fn summary(network: Network, plan: Plan) -> Text {
@@ -61,6 +67,42 @@ fn sizes(network: Network, plan: Plan, style: Style) -> Text {
 
   alignments: List<Align> = [:left, :left, :right, :right, :right, :left, :right, :right, :right]
   "Sizes, with each link's load and blocking in its busiest hour\n"
+    + unicode.format_table(rows, alignments)
+}
+
+fn losses(network: Network, outages: [Outage], style: Style) -> Text {
+  var rows: List<List<Text>> = [
+    ["link", "erlang-hours", "worst hour", "erlangs", "links over target", "worst hit", "blocking"],
+  ]
+
+  totals = outages.map(outage => outage.total_lost())
+  var order = List.filled_by(outages.size, at => at)
+  order.sort_by(at => -totals[at])
+  for at in order {
+    outage = outages[at]
+    link = network.links[outage.lost_link]
+    mark = approximate(link.overflow is not none or style.takes_overflow[outage.lost_link])
+    worst_hour = busiest_hour(outage.extra_lost)
+    var row: List<Text> = [
+      link.name,
+      "{mark}{totals[at].to_fixed(2)}",
+      if totals[at] > 0.0 { network.hours[worst_hour] } else { "-" },
+      "{mark}{outage.extra_lost[worst_hour].to_fixed(2)}",
+      "{outage.links_over_target}",
+    ]
+
+    if outage.worst_hit is some(hit) {
+      row.push(network.links[hit.link].name)
+      row.push("{mark}{style.percent(hit.blocking)}")
+    } else {
+      row.append(["-", "-"])
+    }
+
+    rows.push(row)
+  }
+
+  alignments: List<Align> = [:left, :right, :left, :right, :right, :left, :right]
+  "Losing a link: the extra traffic that's lost, and the other links that then miss their targets\n"
     + unicode.format_table(rows, alignments)
 }
 

@@ -1,9 +1,11 @@
+import ./outage { each_link }
 import ./plan { dimension }
 import ./samples
 
 fn report_on(rows: [Str]) -> Text {
   network = samples.of_rows(rows)
-  text(network, dimension(network))
+  plan = dimension(network)
+  text(network, plan, each_link(network, plan))
 }
 
 // The rows that begin with a link's name, with one space between cells.
@@ -19,6 +21,17 @@ test "just the figures that include overflow are marked, and the mark is explain
   expect rows_for(report, "b")[0] == "b - 1 x 1 1 5.00 am ~1.00 ~50.000% 50%"
   expect rows_for(report, "c")[0] == "c - 1 x 1 1 5.00 pm 1.00 50.000% 50%"
   expect report.contains("~ Overflow figures are approximate")
+}
+
+test "outages are listed worst first, and marked if overflow has any part in them" {
+  report = report_on(["idle,,1,5,,0,0", "a,b,1,5,0.5,1,0", "b,,1,5,0.5,0.5,0.25", "c,,1,5,0.5,0,1"])
+  listed = report.cut_text("Losing a link").1 else panic("the report has that section")
+  expect listed.lines()[2..6].map(line => line.words().list().join(" ")) == [
+    "b ~0.70 am ~0.50 0 - -",
+    "c 0.50 pm 0.50 0 - -",
+    "a ~0.40 am ~0.40 1 b ~60.000%",
+    "idle 0.00 - 0.00 0 - -",
+  ]
 }
 
 test "blocking is shown to as many places as the strictest target" {
