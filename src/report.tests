@@ -1,3 +1,4 @@
+import ./exhaustive
 import ./outage { each_link }
 import ./plan { dimension }
 import ./samples
@@ -41,4 +42,25 @@ test "blocking is shown to as many places as the strictest target" {
 
 test "a name can't send control characters to the terminal" {
   expect not report_on(["a\u{1b}[2J,,1,0,,1,0"]).contains("\u{1b}")
+}
+
+fn expect_exhaustive_report(network: Network) {
+  plan = dimension(network)
+  sections = text(network, plan, each_link(network, plan)).split_text("\n\n")
+  expected = exhaustive.tables(network)
+  expect sections[0].lines() == expected[0].lines()
+  expect sections[1].lines()[1..] == expected[1].lines()
+  expect sections[2].lines()[1..] == expected[2].lines()
+}
+
+test "odd networks get the report that has no shortcuts" (seed: u64, links: u8, hours: u8) {
+  expect_exhaustive_report(samples.generated(seed, 1 + links % 14, 1 + hours % 40))
+}
+
+test "national networks get the report that has no shortcuts" (seed: u64, peak: u8) {
+  expect_exhaustive_report(samples.national(seed, 24, 2.0 * F64(peak)))
+}
+
+test "a week of heavy traffic gets the report that has no shortcuts" {
+  expect_exhaustive_report(samples.national(1, 168, 3000.0))
 }

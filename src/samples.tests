@@ -1,4 +1,5 @@
 // Networks for tests.
+import math
 import random
 import ./erlang { Target }
 import ./input
@@ -37,4 +38,29 @@ pub fn generated(seed: u64, link_count: Size, hour_count: Size) -> Network {
   }
 
   Network.new(List.filled_by(hour_count, hour => "h{hour}"), links)
+}
+
+// Returns the CSV of a small national network. Each tier has three times the links of the one that
+// it overflows onto, and traffic follows a noisy daily curve.
+pub fn national_csv(seed: u64, hour_count: Size, final_peak: F64) -> Text {
+  var rng = random.new(seed), text = "link,overflow,module,price,target"
+  for hour in 0..hour_count { text.add(",h{hour}") }
+  for tier, target in ["0.005", "", "0.02", "0.1"] {
+    for i in 0..3.pow(tier) {
+      onto = if tier == 0 { "" } else { "t{tier - 1}-{rng.below(3.pow(tier - 1))}" }
+      text.add("\nt{tier}-{i},{onto},{[1, 24, 30][rng.below(3)]},990.50,{target}")
+      peak = final_peak / F64(3.pow(tier)) * (0.05 + rng.float())
+      peak_hour = 12.0 * rng.float()
+      for hour in 0..hour_count {
+        level = 0.525 + 0.475 * ((F64(hour) - peak_hour) * math.tau / 24.0).cos()
+        text.add(",{(peak * level * (1.0 - 0.15 * rng.float())).to_fixed(2)}")
+      }
+    }
+  }
+
+  text
+}
+
+pub fn national(seed: u64, hour_count: Size, final_peak: F64) -> Network {
+  input.parse(national_csv(seed, hour_count, final_peak), 0.01)
 }

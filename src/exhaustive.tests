@@ -1,0 +1,173 @@
+// The report with no shortcuts: every link in every hour, from its first circuit, on one thread.
+//
+// Unlike plain.tests, this rounds as the program does, so the two have to agree to the last bit.
+// That matters for tiny losses, whose order in the report can turn on a single rounding.
+import math
+import unicode
+import ./erlang { Target }
+import ./network { Money, Network }
+
+type Percent = Decimal(7)
+
+pub fn blocking(circuits: Int, load: F64) -> F64 {
+  if load == 0.0 { return 0.0 }
+  var inverse = 1.0
+  for n in 1..=circuits { inverse = (F64(n) * (1.0 / load)).mul_add(inverse, 1.0) }
+  1.0 / inverse
+}
+
+pub fn overflow(circuits: Int, load: F64) -> F64 {
+  if load == 0.0 { 0.0 } else { max(load * blocking(circuits, load), F64.smallest_normal()) }
+}
+
+fn inverse_goal(target: Target) -> F64 { (1.0 - 1e-12) / F64(target) }
+
+fn fewest_circuits(load: F64, target: Target) -> Int {
+  var circuits = 0, inverse = 1.0
+  while load > 0.0 and inverse < inverse_goal(target) {
+    circuits += 1
+    inverse = (F64(circuits) * (1.0 / load)).mul_add(inverse, 1.0)
+  }
+
+  circuits
+}
+
+fn peak(erlangs: [F64]) -> F64 { erlangs.max() else panic("there are hours") }
+fn peak_hour(erlangs: [F64]) -> Int { erlangs.find(peak(erlangs)) else panic("some hour has it") }
+
+// Each list has an item for each link, and a link's loads have one for each hour.
+pub data Settled { circuits: List<Int>, loads: List<List<F64>> }
+
+pub fn dimension(network: Network) -> Settled {
+  var loads = network.links.map(link => link.traffic)
+  var circuits = List.filled(loads.size, 0)
+  for i in List.filled_by(loads.size, i => i).sorted_by(i => -network.hops_to_final[i]) {
+    link = network.links[i]
+    circuits[i] = fewest_circuits(peak(loads[i]), link.target).round_up(link.module_size)
+    onto = link.overflow else continue
+    for hour in 0..network.hours.size { loads[onto][hour] += overflow(circuits[i], loads[i][hour]) }
+  }
+
+  Settled { circuits, loads }
+}
+
+// `overloads` has each link that misses its target, and its blocking.
+pub data Loss { extra: List<F64>, overloads: List<(Int, F64)> }
+
+pub fn lose(network: Network, usual: Settled, lost: Int) -> Loss {
+  var extra = usual.loads[lost].map(load => load * (1.0 - blocking(usual.circuits[lost], load)))
+  var overloads = List<(Int, F64)>(), next = network.links[lost].overflow
+  while next is some(i) {
+    (circuits, loads) = (usual.circuits[i], usual.loads[i])
+    raised = List.filled_by(loads.size, hour => loads[hour] + extra[hour])
+    for hour, load in loads {
+      extra[hour] = overflow(circuits, raised[hour]) - overflow(circuits, load)
+    }
+
+    worst = blocking(circuits, peak(raised))
+    if worst > 1.0 / inverse_goal(network.links[i].target) { overloads.push((i, worst)) }
+    next = network.links[i].overflow
+  }
+
+  Loss { extra, overloads }
+}
+
+// Returns the summary, the table of sizes and the table of losses.
+pub fn tables(network: Network) -> List<Text> {
+  usual = dimension(network)
+  [summary(network, usual), sizes(network, usual), losses(network, usual)]
+}
+
+fn cost(network: Network, usual: Settled, i: Int) -> Money {
+  network.links[i].price * (usual.circuits[i] / network.links[i].module_size)
+}
+
+fn summary(network: Network, usual: Settled) -> Text {
+  var offered = List.filled(network.hours.size, 0.0), total: Money = 0
+  for i in 0..network.links.size {
+    for hour, erlangs in network.links[i].traffic { offered[hour] += erlangs }
+    total += cost(network, usual, i)
+  }
+
+  busiest = "{network.hours[peak_hour(offered)]}, with {peak(offered).to_fixed(2)} erlangs"
+  unicode.format_table(
+    [
+      ["Links", network.links.size.with_commas()],
+      ["Circuits", usual.circuits.sum().with_commas()],
+      ["Cost", total.text().with_commas()],
+      ["Busiest hour", busiest],
+    ],
+    [],
+  )
+}
+
+fn sizes(network: Network, usual: Settled) -> Text {
+  var rows: List<List<Text>> = [
+    cells("link,overflow,modules,circuits,cost,busiest hour,erlangs,blocking,target"),
+  ]
+  places = percent_places(network)
+  for i, link in network.links {
+    (circuits, load) = (usual.circuits[i], peak(usual.loads[i]))
+    mark = if takes_overflow(network, i) { "~" } else { "" }
+    rows.push([
+      network.links[i].name,
+      if link.overflow is some(onto) { network.links[onto].name } else { "-" },
+      "{circuits / link.module_size} x {link.module_size}",
+      "{circuits}",
+      "{cost(network, usual, i)}",
+      network.hours[peak_hour(usual.loads[i])],
+      "{mark}{load.to_fixed(2)}",
+      "{mark}{(100.0 * blocking(circuits, load)).to_fixed(places)}%",
+      "{percent(link.target)}%",
+    ])
+  }
+
+  unicode.format_table(rows, [:left, :left, :right, :right, :right, :left, :right, :right, :right])
+}
+
+fn losses(network: Network, usual: Settled) -> Text {
+  var rows: List<List<Text>> = [
+    cells("link,erlang-hours,worst hour,erlangs,links over target,worst hit,blocking"),
+  ]
+  places = percent_places(network)
+  all = List.filled_by(network.links.size, i => lose(network, usual, i))
+  for i in List.filled_by(all.size, i => i).sorted_by(i => -math.sum(all[i].extra)) {
+    (extra, overloads) = (all[i].extra, all[i].overloads)
+    mark = if network.links[i].overflow is not none or takes_overflow(network, i) {
+      "~"
+    } else {
+      ""
+    }
+
+    worst_first = overloads.sorted_by(((_, share)) => -share)
+    worst = worst_first.first()
+    rows.push([
+      network.links[i].name,
+      "{mark}{math.sum(extra).to_fixed(2)}",
+      if peak(extra) > 0.0 { network.hours[peak_hour(extra)] } else { "-" },
+      "{mark}{peak(extra).to_fixed(2)}",
+      "{overloads.size}",
+      if worst is some((hit, _)) { network.links[hit].name } else { "-" },
+      if worst is some((_, share)) { "{mark}{(100.0 * share).to_fixed(places)}%" } else { "-" },
+    ])
+  }
+
+  unicode.format_table(rows, [:left, :right, :left, :right, :right, :left, :right])
+}
+
+fn cells(text: Str) -> List<Text> { text.split(',').map(cell => copy cell) }
+
+fn takes_overflow(network: Network, i: Int) -> Bool {
+  network.links.any(link => link.overflow == i)
+}
+
+fn percent(target: Target) -> Text { Percent.units(target.units).text().without_trailing_zeros() }
+
+fn percent_places(network: Network) -> Int {
+  var places = 3
+  for link in network.links {
+    if percent(link.target).cut('.').1 is some(digits) { places = max(places, digits.size) }
+  }
+
+  places
+}
