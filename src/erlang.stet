@@ -9,11 +9,19 @@
 // back as a blocking of 0.
 import parallel
 
-// Enough vectors that a step never waits for the one before it.
-const lanes = 32
+// A block is this many rows of lanes, which is enough that a step never waits for the one before.
+const rows = 8
+const row_lanes = 8
+const lanes = rows * row_lanes
+
+// A late start changes 1/B by less than e to the minus this, as a share of it. That's 1e-24.
+const fade = 55.0
 
 // How many groups a thread takes at a time.
 const batch_size = 32
+
+// A search has more to keep in registers, so it takes fewer lanes.
+const search_lanes = 32
 
 // How many circuits a search adds before it looks whether it's done.
 const steps_per_test = 8
@@ -43,57 +51,138 @@ pub fn blocking(groups: [TrunkGroup]) -> List<List<F64>> {
   shares
 }
 
-// Lays the hours of the chosen groups end to end, so that no lane is idle however many hours there
-// are. The groups have to be in order of size.
+// Lays the hours of the chosen groups end to end.
 fn batch_blocking(groups: [TrunkGroup], chosen: [Int]) -> List<List<F64>> {
-  var values = List<F64>(), circuits = List<Int>(), largest = 0
+  var loads = List<F64>(), spans = List<Span>()
   for i in chosen {
-    largest = groups[i].circuits
-    values.extend(groups[i].loads)
-    circuits.grow_to(values.size, largest)
+    start = loads.size
+    loads.extend(groups[i].loads)
+    spans.push(Span { circuits: groups[i].circuits, start, end: loads.size })
   }
 
-  values.grow_to(values.size.round_up(lanes), 0.0)
-  circuits.grow_to(values.size, largest)
-  for at in 0..values.size by lanes {
-    loads_to_blocking(edit values[at..at + lanes], circuits[at..at + lanes])
-  }
-
-  var shares = List<List<F64>>(), at = 0
-  for i in chosen {
-    end = at + groups[i].loads.size
-    shares.push(copy values[at..end])
-    at = end
-  }
-
-  shares
+  var shares = List.filled(loads.size, 0.0)
+  find_blocking(loads, spans, edit shares)
+  spans.map(span => copy shares[span.start..span.end])
 }
 
-// Replaces each lane's load with its blocking. The circuit counts have to be in ascending order.
-simd fn loads_to_blocking(edit values: [F64], circuits: [Int]) {
-  require values.size == lanes, circuits.size == lanes
+// Says that the loads from `start` up to `end` in a list are each offered to this many circuits.
+pub data Span { circuits: Size, start: Size, end: Size }
 
-  var per_erlang = [0.0; lanes], inverse = [1.0; lanes], last = [0.0; lanes], n = 0.0
-  for k in 0..lanes { per_erlang[k] = 1.0 / values[k] }
-  for k in 0..lanes { last[k] = F64(circuits[k]) }
+// Finds the share that's blocked of each load in the spans. A load of 0 has none blocked.
+//
+// The spans are packed into blocks, so that no lane is idle however short they are.
+pub fn find_blocking(loads: [F64], take spans: List<Span>, edit shares: [F64]) {
+  // A block runs until its largest span is done, so spans of like size go together.
+  spans.sort_by_int(span => span.circuits)
 
-  // Every lane has these circuits, so there's nothing to test.
-  for _ in 0..circuits[0] {
-    n += 1.0
-    for k in 0..lanes { inverse[k] = add_circuit(inverse[k], n, per_erlang[k]) }
-  }
+  var block = Block {}
+  for span in spans {
+    if block.filled > 0 and span.circuits > 2 * block.spans[0].circuits + lanes {
+      block.flush(edit shares)
+    }
 
-  for _ in circuits[0]..circuits[lanes - 1] {
-    n += 1.0
-    for k in 0..lanes {
-      next = add_circuit(inverse[k], n, per_erlang[k])
-      inverse[k] = if n <= last[k] { next } else { inverse[k] }
+    var start = span.start
+    while start < span.end {
+      end = min(span.end, start + lanes - block.filled)
+      block.add(Span { circuits: span.circuits, start, end }, loads)
+      if block.filled == lanes { block.flush(edit shares) }
+      start = end
     }
   }
 
-  for k in 0..lanes {
-    values[k] = if values[k] > 0.0 { 1.0 / inverse[k] } else { 0.0 }
+  if block.filled > 0 { block.flush(edit shares) }
+}
+
+// The first `filled` values are those of the spans, end to end, with the fewest circuits first.
+type Block { values: [F64; lanes] = [0.0; lanes], filled: Size = 0, spans: List<Span> = [] }
+
+fn Block.add(edit self, span: Span, loads: [F64]) {
+  end = @filled + span.end - span.start
+  @values[@filled..end].copy_from(loads[span.start..span.end])
+  @filled = end
+  @spans.push(span)
+}
+
+fn Block.flush(edit self, edit shares: [F64]) {
+  first = @values[0]
+  @values[@filled..].fill(first)
+  loads_to_blocking(edit @values, @spans)
+
+  var lane = 0
+  for span in @spans {
+    end = lane + span.end - span.start
+    shares[span.start..span.end].copy_from(@values[lane..end])
+    lane = end
   }
+
+  @filled = 0
+  @spans.clear()
+}
+
+// Replaces each of a block's loads with its blocking.
+simd fn loads_to_blocking(edit values: [F64; lanes], spans: [Span]) {
+  var per_erlang = [[0.0; row_lanes]; rows], lightest = [F64.infinity(); row_lanes]
+  for row in 0..rows {
+    for k in 0..row_lanes {
+      load = values[row * row_lanes + k]
+      per_erlang[row][k] = 1.0 / load
+      lightest[k] = if load < lightest[k] { load } else { lightest[k] }
+    }
+  }
+
+  var least = lightest[0]
+  for k in 1..row_lanes {
+    least = if lightest[k] < least { lightest[k] } else { least }
+  }
+
+  var circuits = late_start(least, spans[0].circuits), first_lane = 0.0
+  var inverse = [[1.0; row_lanes]; rows], n = [F64(circuits); row_lanes], found = [1.0; lanes]
+  for at, span in spans {
+    if at == 0 or span.circuits > circuits {
+      for _ in circuits..span.circuits {
+        for k in 0..row_lanes { n[k] += 1.0 }
+        for row in 0..rows {
+          for k in 0..row_lanes {
+            inverse[row][k] = add_circuit(inverse[row][k], n[k], per_erlang[row][k])
+          }
+        }
+      }
+
+      // The earlier spans' lanes have gone past their own circuits, and keep what they found.
+      circuits = span.circuits
+      for row in 0..rows {
+        for k in 0..row_lanes {
+          lane = row * row_lanes + k
+          found[lane] = if lane_numbers[lane] >= first_lane { inverse[row][k] } else { found[lane] }
+        }
+      }
+    }
+
+    first_lane += F64(span.end - span.start)
+  }
+
+  for k in 0..lanes {
+    values[k] = if values[k] > 0.0 { 1.0 / found[k] } else { 0.0 }
+  }
+}
+
+const lane_numbers: [F64; lanes] = count_lanes()
+
+fn count_lanes() -> [F64; lanes] {
+  var numbers = [0.0; lanes]
+  for k in 0..lanes { numbers[k] = F64(k) }
+  numbers
+}
+
+// Returns a number of circuits at which the recurrence may start, as if it were 0, for this load or
+// more on these circuits or more.
+//
+// A step multiplies any error by n / A, so while there are fewer circuits than erlangs, the start
+// is forgotten. Between n = A - x and n = A - y an error shrinks by about e^((x^2 - y^2) / 2A).
+fn late_start(load: F64, circuits: Size) -> Size {
+  if load <= 2.0 * fade { return 0 }
+  excess = max(load - F64(circuits), 0.0)
+  (load - (excess * excess + 2.0 * fade * load).sqrt()).to_int_clamped(0, circuits)
 }
 
 // One step of the recurrence: from 1/B(n-1) and 1/A to 1/B(n).
@@ -115,22 +204,23 @@ pub fn fewest_circuits(demands: [Demand]) -> List<Size> {
   // A block of lanes runs until its slowest demand is met, so like loads go together.
   var order = List.filled_by(demands.size, i => i)
   order.sort_by(i => demands[i].load)
-  blocks = parallel.map(order.chunks(lanes).list(), block => count_circuits(demands, block))
+  blocks = parallel.map(order.chunks(search_lanes).list(), block => count_circuits(demands, block))
 
   var circuits = List<Size>.filled(demands.size, 0)
   for at, i in order {
-    circuits[i] = blocks[at / lanes][at % lanes].to_int() else panic("a count is a whole number")
+    circuits[i] =
+      blocks[at / search_lanes][at % search_lanes].to_int() else panic("a count is a whole number")
   }
 
   circuits
 }
 
 // Adds circuits to every lane until all have met their targets, and counts those that each needed.
-simd fn count_circuits(demands: [Demand], chosen: [Int]) -> [F64; lanes] {
-  require chosen.size <= lanes
+simd fn count_circuits(demands: [Demand], chosen: [Int]) -> [F64; search_lanes] {
+  require chosen.size <= search_lanes
 
   // A lane that has no load needs nothing, so it has met its goal from the start.
-  var per_erlang = [0.0; lanes], goal = [0.0; lanes]
+  var per_erlang = [0.0; search_lanes], goal = [0.0; search_lanes]
   for k, i in chosen {
     if demands[i].load > 0.0 {
       per_erlang[k] = 1.0 / demands[i].load
@@ -138,19 +228,19 @@ simd fn count_circuits(demands: [Demand], chosen: [Int]) -> [F64; lanes] {
     }
   }
 
-  var inverse = [1.0; lanes], count = [0.0; lanes], n = 0.0
+  var inverse = [1.0; search_lanes], count = [0.0; search_lanes], n = 0.0
   loop {
     // The reciprocal never falls, so steps past the goal are harmless, and one test serves several.
     for _ in 0..steps_per_test {
       n += 1.0
-      for k in 0..lanes {
+      for k in 0..search_lanes {
         count[k] = if inverse[k] < goal[k] { n } else { count[k] }
         inverse[k] = add_circuit(inverse[k], n, per_erlang[k])
       }
     }
 
     var unmet: u64 = 0
-    for k in 0..lanes {
+    for k in 0..search_lanes {
       unmet |= if inverse[k] < goal[k] { 1 } else { 0 }
     }
 

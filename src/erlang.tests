@@ -1,3 +1,4 @@
+import ./exhaustive
 import ./plain
 
 fn one_blocking(circuits: Size, load: F64) -> F64 {
@@ -45,6 +46,18 @@ test "groups keep their own answers across blocks of lanes and batches" {
     TrunkGroup { circuits: i * 37 % 61, loads: List.filled_by(hours, hour => F64(i + hour) / 2.0) }
   }))
 }
+
+test "a late start changes no bit of the answer" (circuits: u16, percent: u8) {
+  load = F64(circuits % 8000) * F64(percent) / 100.0 + 0.37
+  expect one_blocking(circuits % 8000, load) == exhaustive.blocking(circuits % 8000, load)
+}
+
+test "nor does it for a link that's swamped" {
+  (circuits, load) = (each(1, 54, 57, 120, 5000), each(110.5, 6000.0, 1e9, 1e15))
+  expect one_blocking(circuits, load) == exhaustive.blocking(circuits, load)
+}
+
+expect late_start(4400.0, 4500) == 3704
 
 fn circuits_for(load: F64, target: Target) -> Size { fewest_circuits([Demand { load, target }])[0] }
 
