@@ -27,7 +27,7 @@ table Exit    | code: u8 {
 fn report_for(bytes: [u8], default_target: Target) -> Text {
   network = input.parse(input.decode(bytes), default_target)
   sized = plan.dimension(network)
-  report.text(network, sized, outage.each_link(network, sized))
+  report.text(network, sized, outage.worst_first(network, sized))
 }
 
 fn stop(exit: Exit, message: Str) -> u8 {

@@ -1,6 +1,7 @@
 // The links that are to be sized, as the engineer describes them.
 import ./erlang { Target }
 import ./routes
+import ./tiers { Tiers }
 
 // The recurrence takes a step for each circuit, so a slip such as 1e30 would never finish. This is
 // far more than any real link carries, and takes a few seconds.
@@ -24,6 +25,7 @@ pub type Network {
   pub readonly hours: List<Text>,
   pub readonly links: List<Link>,
   pub readonly hops_to_final: List<Size>,
+  pub readonly tiers: Tiers,
 }
   // Overflow always gets nearer to a final link, so it can't loop.
   claim @hops_to_final.size == @links.size
@@ -37,6 +39,7 @@ pub type Network {
 pub fn Network.new(take hours: List<Text>, take links: List<Link>) -> Network {
   require hours.size > 0, links.all(link => link.traffic.size == hours.size)
 
-  hops_to_final = routes.hops_to_final(links.map(link => link.overflow))
-  Network { hours, links, hops_to_final }
+  overflows = links.map(link => link.overflow)
+  hops_to_final = routes.hops_to_final(overflows)
+  Network { hours, links, hops_to_final, tiers: Tiers.new(overflows) }
 }

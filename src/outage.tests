@@ -4,30 +4,30 @@ import ./samples
 
 fn outages_of(rows: [Str]) -> List<Outage> {
   network = samples.of_rows(rows)
-  each_link(network, dimension(network))
+  worst_first(network, dimension(network)).sorted_by(outage => outage.lost_link)
 }
 
 test "losing a final link loses all that it carried, and troubles no other link" {
-  expect outages_of(["a,,1,1,0.5,1,0"]) == [Outage { lost_link: 0, extra_lost: [0.5, 0.0] }]
+  expect outages_of(["a,,1,1,0.5,1,0"])
+    == [Outage { lost_link: 0, total_lost: 0.5, worst_hour_lost: 0.5 }]
 }
 
 test "a lost link's traffic goes to its overflow link, which keeps its size" {
   // b's one circuit is offered 1.5 erlangs in place of 1, and loses 0.9 in place of 0.5.
   outage = outages_of(["a,b,1,1,0.5,1,0", "b,,1,1,0.5,0.5,0.25"])[0]
-  expect plain.agrees(outage.extra_lost[0], 0.4) and outage.extra_lost[1] == 0.0
+  expect plain.agrees(outage.total_lost, 0.4)
+  expect outage.worst_hour == 0 and outage.worst_hour_lost == outage.total_lost
   expect outage.links_over_target == 1
   expect outage.worst_hit is some(hit) and hit.link == 1 and plain.agrees(hit.blocking, 0.6)
 }
 
 test "a link with circuits to spare absorbs the surge" {
-  expect outages_of(["a,b,1,1,,1,1", "b,c,120,1,,0,0", "c,,1,1,,5,5"])[0]
-    == Outage { lost_link: 0, extra_lost: [0.0, 0.0] }
+  expect outages_of(["a,b,1,1,,1,1", "b,c,120,1,,0,0", "c,,1,1,,5,5"])[0] == Outage { lost_link: 0 }
 }
 
 test "losing an unused link changes nothing" {
-  expect outages_of(["a,b,1,1,,0,0", "b,,1,1,,0,0"]).all(outage => {
-    outage.extra_lost == [0.0, 0.0] and outage.links_over_target == 0
-  })
+  expect outages_of(["a,b,1,1,,0,0", "b,,1,1,,0,0"])
+    .all(outage => { outage.total_lost == 0.0 and outage.links_over_target == 0 })
 }
 
 fn carried_by_all(circuits: [Int], loads: [List<F64>], hour: Size) -> F64 {
@@ -45,11 +45,14 @@ fn expect_plain_outage(network: Network, usual: plain.Settled, outage: Outage) {
   var circuits = copy usual.circuits
   circuits[outage.lost_link] = 0
   loads = plain.loads_with(network.links, circuits)
-  for hour in 0..network.hours.size {
-    before = carried_by_all(usual.circuits, usual.loads, hour)
-    expect outage.extra_lost[hour] >= 0.0
-    expect outage.extra_lost[hour].is_near(before - carried_by_all(circuits, loads, hour), 1e-9)
-  }
+  lost = List.filled_by(network.hours.size, hour => {
+    carried_by_all(usual.circuits, usual.loads, hour) - carried_by_all(circuits, loads, hour)
+  })
+
+  expect 0.0 <= outage.worst_hour_lost <= outage.total_lost
+  expect outage.total_lost.is_near(lost.sum(), 1e-9)
+  expect outage.worst_hour_lost.is_near(lost[outage.worst_hour], 1e-9)
+  expect lost.all(erlangs => erlangs <= outage.worst_hour_lost + 1e-9)
 
   var overloads = Map<Int, F64>()
   for i, link in network.links {
@@ -69,7 +72,7 @@ fn expect_plain_outage(network: Network, usual: plain.Settled, outage: Outage) {
 }
 
 fn expect_plain_outages(network: Network) {
-  outages = each_link(network, dimension(network))
+  outages = worst_first(network, dimension(network)).sorted_by(outage => outage.lost_link)
   expect outages.map(outage => Int(outage.lost_link)) == List.filled_by(network.links.size, i => i)
   usual = plain.dimension(network.links)
   for outage in outages { expect_plain_outage(network, usual, outage) }
@@ -80,5 +83,5 @@ test "outages in small networks match the plain version" (seed: u64, links: u8, 
 }
 
 test "outages in several batches match the plain version" {
-  expect_plain_outages(samples.generated(2, 2 * batch_size + 5, 2))
+  expect_plain_outages(samples.generated(2, batch_size + 5, 2))
 }

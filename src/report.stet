@@ -75,19 +75,14 @@ fn losses(network: Network, outages: [Outage], style: Style) -> Text {
     ["link", "erlang-hours", "worst hour", "erlangs", "links over target", "worst hit", "blocking"],
   ]
 
-  totals = outages.map(outage => outage.total_lost())
-  var order = List.filled_by(outages.size, at => at)
-  order.sort_by(at => -totals[at])
-  for at in order {
-    outage = outages[at]
+  for outage in outages {
     link = network.links[outage.lost_link]
     mark = approximate(link.overflow is not none or style.takes_overflow[outage.lost_link])
-    worst_hour = busiest_hour(outage.extra_lost)
     var row: List<Text> = [
       link.name,
-      "{mark}{totals[at].to_fixed(2)}",
-      if totals[at] > 0.0 { network.hours[worst_hour] } else { "-" },
-      "{mark}{outage.extra_lost[worst_hour].to_fixed(2)}",
+      "{mark}{outage.total_lost.to_fixed(2)}",
+      if outage.total_lost > 0.0 { network.hours[outage.worst_hour] } else { "-" },
+      "{mark}{outage.worst_hour_lost.to_fixed(2)}",
       "{outage.links_over_target}",
     ]
 

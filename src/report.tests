@@ -1,12 +1,12 @@
 import ./exhaustive
-import ./outage { each_link }
+import ./outage { worst_first }
 import ./plan { dimension }
 import ./samples
 
 fn report_on(rows: [Str]) -> Text {
   network = samples.of_rows(rows)
   plan = dimension(network)
-  text(network, plan, each_link(network, plan))
+  text(network, plan, worst_first(network, plan))
 }
 
 // The rows that begin with a link's name, with one space between cells.
@@ -46,7 +46,7 @@ test "a name can't send control characters to the terminal" {
 
 fn expect_exhaustive_report(network: Network) {
   plan = dimension(network)
-  sections = text(network, plan, each_link(network, plan)).split_text("\n\n")
+  sections = text(network, plan, worst_first(network, plan)).split_text("\n\n")
   expected = exhaustive.tables(network)
   expect sections[0].lines() == expected[0].lines()
   expect sections[1].lines()[1..] == expected[1].lines()
