@@ -9,6 +9,10 @@ pub type Equipment {
 }
   claim @circuits == @modules * @module_size
 
+pub fn Equipment.nothing() -> Equipment {
+  Equipment { module_size: 1, modules: 0, circuits: 0, cost: 0 }
+}
+
 pub data TooCostly {}
 
 // Returns the fewest whole modules that have `needed` circuits.

@@ -7,7 +7,6 @@
 //
 // Where blocking is too small for a float, the reciprocal becomes infinite and stays so. That reads
 // back as a blocking of 0.
-import parallel
 
 // A block is this many rows of lanes, which is enough that a step never waits for the one before.
 const rows = 8
@@ -16,9 +15,6 @@ const lanes = rows * row_lanes
 
 // A late start changes 1/B by less than e to the minus this, as a share of it. That's 1e-24.
 const fade = 55.0
-
-// How many groups a thread takes at a time.
-const batch_size = 32
 
 // A search has more to keep in registers, so it takes fewer lanes.
 const search_lanes = 32
@@ -29,41 +25,6 @@ const steps_per_test = 8
 // The largest share of calls that may be blocked.
 pub type Target = Share where 0 < it < 1
 pub type Share = Decimal(9)
-
-// A link's circuits, and the load that they're offered in each hour, in erlangs.
-pub data TrunkGroup { circuits: Size, loads: List<F64> }
-
-// Returns the share of calls that each group blocks in each hour. An hour with no load blocks none.
-pub fn blocking(groups: [TrunkGroup]) -> List<List<F64>> {
-  // A block of lanes runs until its largest group is done, so groups of like size go together.
-  var order = List.filled_by(groups.size, i => i)
-  order.sort_by_int(i => groups[i].circuits)
-  batches = parallel.map(order.chunks(batch_size).list(), batch => batch_blocking(groups, batch))
-
-  var shares = List.filled(groups.size, List<F64>()), done = 0
-  for batch in take batches {
-    for hours in take batch {
-      shares[order[done]] = hours
-      done += 1
-    }
-  }
-
-  shares
-}
-
-// Lays the hours of the chosen groups end to end.
-fn batch_blocking(groups: [TrunkGroup], chosen: [Int]) -> List<List<F64>> {
-  var loads = List<F64>(), spans = List<Span>()
-  for i in chosen {
-    start = loads.size
-    loads.extend(groups[i].loads)
-    spans.push(Span { circuits: groups[i].circuits, start, end: loads.size })
-  }
-
-  var shares = List.filled(loads.size, 0.0)
-  find_blocking(loads, spans, edit shares)
-  spans.map(span => copy shares[span.start..span.end])
-}
 
 // Says that the loads from `start` up to `end` in a list are each offered to this many circuits.
 pub data Span { circuits: Size, start: Size, end: Size }
@@ -204,7 +165,7 @@ pub fn fewest_circuits(demands: [Demand]) -> List<Size> {
   // A block of lanes runs until its slowest demand is met, so like loads go together.
   var order = List.filled_by(demands.size, i => i)
   order.sort_by(i => demands[i].load)
-  blocks = parallel.map(order.chunks(search_lanes).list(), block => count_circuits(demands, block))
+  blocks = order.chunks(search_lanes).map(block => count_circuits(demands, block))
 
   var circuits = List<Size>.filled(demands.size, 0)
   for at, i in order {

@@ -1,6 +1,26 @@
 import ./exhaustive
 import ./plain
 
+data TrunkGroup { circuits: Size, loads: List<F64> }
+
+// Returns the share of calls that each group blocks at each of its loads.
+fn blocking(groups: [TrunkGroup]) -> List<List<F64>> {
+  var loads = List<F64>(), spans = List<Span>()
+  for group in groups {
+    spans.push(Span {
+      circuits: group.circuits,
+      start: loads.size,
+      end: loads.size + group.loads.size,
+    })
+
+    loads.extend(group.loads)
+  }
+
+  var shares = List.filled(loads.size, -1.0)
+  find_blocking(loads, spans, edit shares)
+  spans.map(span => copy shares[span.start..span.end])
+}
+
 fn one_blocking(circuits: Size, load: F64) -> F64 {
   blocking([TrunkGroup { circuits, loads: [load] }])[0][0]
 }
@@ -40,9 +60,9 @@ test "blocking matches the plain version" (groups: List<(u8, List<u16>)>) {
   }))
 }
 
-test "groups keep their own answers across blocks of lanes and batches" {
+test "groups keep their own answers across blocks of lanes" {
   hours = each(1, 24, lanes, lanes + 1)
-  expect_plain_blocking(List.filled_by(2 * batch_size + 3, i => {
+  expect_plain_blocking(List.filled_by(67, i => {
     TrunkGroup { circuits: i * 37 % 61, loads: List.filled_by(hours, hour => F64(i + hour) / 2.0) }
   }))
 }

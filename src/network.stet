@@ -43,3 +43,14 @@ pub fn Network.new(take hours: List<Text>, take links: List<Link>) -> Network {
   hops_to_final = routes.hops_to_final(overflows)
   Network { hours, links, hops_to_final, tiers: Tiers.new(overflows) }
 }
+
+// Writes a link's own traffic in each hour, in erlangs.
+pub fn Network.copy_traffic(self, link: Size, edit erlangs: [F64]) {
+  erlangs.copy_from(@links[link].traffic)
+}
+
+pub fn Network.traffic(self, link: Size) -> List<F64> {
+  var erlangs = List.filled(@hours.size, 0.0)
+  @copy_traffic(link, edit erlangs)
+  erlangs
+}

@@ -41,14 +41,15 @@ data Surge { hour: Size, erlangs: F64 }
 
 // Fills in a batch of blank outages, by moving all their surges a hop at a time.
 fn follow(network: Network, plan: Plan, edit outages: [Outage]) {
-  var waves = List<Wave>(), surges = List<Surge>()
+  var waves = List<Wave>(), surges = List<Surge>(), loads = List.filled(network.hours.size, 0.0)
   for at, outage in outages {
     start = surges.size
-    for hour, erlangs in plan.links[outage.lost_link].loads { surges.push(Surge { hour, erlangs }) }
+    plan.copy_loads(network, outage.lost_link, edit loads)
+    for hour, erlangs in loads { surges.push(Surge { hour, erlangs }) }
     waves.push(Wave { outage: at, link: outage.lost_link, start, end: surges.size })
   }
 
-  keep_carried(plan, waves, edit surges)
+  keep_carried(network, plan, waves, edit surges)
   loop {
     move_on(network, edit waves, edit surges, edit outages)
     if waves.is_empty() { return }
@@ -57,10 +58,11 @@ fn follow(network: Network, plan: Plan, edit outages: [Outage]) {
 }
 
 // Reduces each lost link's load to the part that it carried, since the rest overflowed anyway.
-fn keep_carried(plan: Plan, waves: [Wave], edit surges: [Surge]) {
+fn keep_carried(network: Network, plan: Plan, waves: [Wave], edit surges: [Surge]) {
   var shares = List.filled(surges.size, 0.0)
   spans = waves.map(wave => {
-    Span { circuits: plan.links[wave.link].equipment.circuits, start: wave.start, end: wave.end }
+    circuits = plan.links[network.tiers.places[wave.link]].equipment.circuits
+    Span { circuits, start: wave.start, end: wave.end }
   })
 
   erlang.find_blocking(surges.map(surge => surge.erlangs), spans, edit shares)
@@ -112,12 +114,13 @@ fn pass_links(
   var lane_of_hour = List<Size>.filled(network.hours.size, 0)
   groups = waves.chunks_by(wave => wave.link)
   for group in groups {
-    sized = plan.links[group[0].link]
+    place = network.tiers.places[group[0].link]
+    hourly = plan.settled_loads[place]
     (start, first) = (end, group[0].start)
     arriving = surges[first..group[group.size - 1].end]
     end += arriving.size
     for at, surge in arriving {
-      usual = sized.loads[surge.hour]
+      usual = hourly[surge.hour]
       loads[start + at] = usual + surge.erlangs
 
       is_new = lane_of_hour[surge.hour] <= start
@@ -126,7 +129,7 @@ fn pass_links(
       end += Int(is_new)
     }
 
-    spans.push(Span { circuits: sized.equipment.circuits, start, end })
+    spans.push(Span { circuits: plan.links[place].equipment.circuits, start, end })
   }
 
   var shares = List.filled(end, 0.0)

@@ -1,80 +1,166 @@
 // Sizes every link of a network, at the loads that its overflow settles on.
+import parallel
 import ./equipment { Equipment, TooCostly }
-import ./erlang { Demand, TrunkGroup }
+import ./erlang { Demand, Span }
 import ./network { Money, Network }
 
-// The lists have an item for each hour.
+// How many links a thread sizes side by side.
+const batch_size = 64
+
+// A tier is cut into about this many parts, for the threads to share.
+const parts_per_tier = 64
+
 pub data SizedLink {
-  equipment: Equipment,
-  loads: List<F64>,  // Its own traffic and all that overflows onto it.
-  blocking: List<F64>,
-  busiest_hour: Size,
+  equipment: Equipment = Equipment.nothing(),
+  busiest_hour: Size = 0,
+  load: F64 = 0.0,      // In that hour, with all that overflows onto it.
+  blocking: F64 = 0.0,  // In that hour.
 }
 
-// The links are in the network's order.
-pub data Plan { links: List<SizedLink>, cost: Money }
+// The lists are by place in the network's tiers.
+pub data Plan {
+  links: List<SizedLink>,
+  // The hourly loads of each link that has feeders, and so of none in the last tier. Any other
+  // link's load is just its own traffic, so its list is empty.
+  settled_loads: List<List<F64>>,
+  cost: Money,
+}
 
-// A link's load has settled once all that overflow onto it are sized. So each round sizes the links
-// that are equally far from a final link, starting with the farthest, and none is sized twice.
+// Writes a link's load in each hour.
+pub fn Plan.copy_loads(self, network: Network, link: Size, edit loads: [F64]) {
+  copy_loads(network, @settled_loads, network.tiers.places[link], edit loads)
+}
+
+fn copy_loads(network: Network, settled_loads: [List<F64>], place: Size, edit loads: [F64]) {
+  if network.tiers.has_feeders(place) {
+    loads.copy_from(settled_loads[place])
+  } else {
+    network.copy_traffic(network.tiers.links[place], edit loads)
+  }
+}
+
+// A link's load has settled once all that overflow onto it are sized. So each round sizes one tier,
+// starting with the farthest from the final links, and no link is sized twice.
 pub fn dimension(network: Network) -> Plan {
-  var loads = network.links.map(link => link.traffic)
-  var sized = List<SizedLink?>.filled(network.links.size, none)
-  for round in rounds(network) {
-    round_loads = round.map(number => replace(edit loads[number], []))
-    for at, link in take size_links(network, round, round_loads) {
-      if network.links[round[at]].overflow is some(onto) {
-        for hour, edit load in loads[onto] { load += link.overflow(hour) }
-      }
+  starts = network.tiers.starts
+  var links = parallel.filled_by(network.links.size, _ => SizedLink {})
+  var settled_loads = List.filled(starts[max(starts.size - 2, 0)], List<F64>())
+  for tier in reverse 0..starts.size - 1 {
+    bounds = cut_between_families(network, starts[tier], starts[tier + 1])
+    parts = parallel.map_parts(edit links, bounds, (part, edit sized) => {
+      size_part(network, settled_loads, bounds[part], edit sized)
+    })
 
-      sized[round[at]] = link
+    for part in take parts {
+      for fed in take part {
+        settled_loads[network.tiers.places[fed.link]] = take fed.loads
+      }
     }
   }
 
-  var links = List<SizedLink>(), cost: Money = 0
-  for slot in take sized {
-    link = take slot else panic("every link is in a round")
+  var cost: Money = 0
+  for link in links {
     cost = cost.checked_add(link.equipment.cost) else fail TooCostly {}
-    links.push(link)
   }
 
-  Plan { links, cost }
+  Plan { links, settled_loads, cost }
 }
 
-fn rounds(network: Network) -> List<List<Size>> {
-  farthest = network.hops_to_final.max() else return []
-  var numbers = List.filled(farthest + 1, List<Size>())
-  for number, hops in network.hops_to_final { numbers[farthest - hops].push(number) }
-  numbers
+// Cuts a tier's places into parts. A link's feeders stay together, so that one thread adds up
+// their overflow, always in the same order.
+fn cut_between_families(network: Network, start: Size, end: Size) -> List<Int> {
+  part_size = max((end - start) / parts_per_tier, batch_size)
+  var bounds: List<Int> = [start], at: Int = start
+  while at < end {
+    at = min(at + part_size, end)
+    if network.links[network.tiers.links[at - 1]].overflow is some(onto) {
+      at = network.tiers.feeder_starts[network.tiers.places[onto] + 1]
+    }
+
+    bounds.push(at)
+  }
+
+  bounds
 }
 
-// Sizes the links that have these numbers, for the settled load that's given for each.
-fn size_links(network: Network, numbers: [Size], take loads: List<List<F64>>) -> List<SizedLink> {
-  // Blocking rises with load, so the circuits that do for the busiest hour do for every hour.
-  busiest = loads.map(hourly => busiest_hour(hourly))
+// A link's own traffic in each hour, plus the overflow of the feeders that have been sized.
+data FedLink { link: Size, loads: List<F64> }
+
+// Sizes the links from place `first` on, and returns those that they overflow onto.
+fn size_part(
+  network: Network,
+  settled_loads: [List<F64>],
+  first: Size,
+  edit sized: [SizedLink],
+) -> List<FedLink> {
+  room = min(sized.size, batch_size) * network.hours.size
+  var sizer = Sizer { loads: List.filled(room, 0.0), shares: List.filled(room, 0.0) }
+  for start in 0..sized.size by batch_size {
+    end = min(start + batch_size, sized.size)
+    for at in 0..end - start {
+      copy_loads(
+        network,
+        settled_loads,
+        first + start + at,
+        edit sizer.loads.chunk(at, network.hours.size),
+      )
+    }
+
+    numbers = network.tiers.links[first + start..first + end]
+    sizer.buy(network, numbers, edit sized[start..end])
+    sizer.pass_overflow(network, numbers, edit sized[start..end])
+  }
+
+  take sizer.fed
+}
+
+// Sizes a batch of links at a time. `loads` has the hours of each, end to end.
+type Sizer { loads: List<F64>, shares: List<F64>, fed: List<FedLink> = [] }
+
+// Blocking rises with load, so the circuits that do for the busiest hour do for every hour.
+fn Sizer.buy(self, network: Network, numbers: [Size], edit sized: [SizedLink]) {
+  for at, edit link in sized {
+    hourly = @loads.chunk(at, network.hours.size)
+    link.busiest_hour = busiest_hour(hourly)
+    link.load = hourly[link.busiest_hour]
+  }
+
   needed = erlang.fewest_circuits(List.filled_by(numbers.size, at => {
-    Demand { load: loads[at][busiest[at]], target: network.links[numbers[at]].target }
+    Demand { load: sized[at].load, target: network.links[numbers[at]].target }
   }))
 
-  var bought = List<Equipment>(), groups = List<TrunkGroup>()
-  for at, hourly in take loads {
-    link = network.links[numbers[at]]
-    bought.push(equipment.buy(needed[at], link.module_size, link.price))
-    groups.push(TrunkGroup { circuits: bought[at].circuits, loads: hourly })
+  for at, number in numbers {
+    link = network.links[number]
+    sized[at].equipment = equipment.buy(needed[at], link.module_size, link.price)
   }
+}
 
-  var sized = List<SizedLink>()
-  for at, blocking in take erlang.blocking(groups) {
-    target = network.links[numbers[at]].target
-    if not blocking.all(share => erlang.meets(share, target)) { panic("a link misses its target") }
-    sized.push(SizedLink {
-      equipment: bought[at],
-      loads: replace(edit groups[at].loads, []),
-      blocking,
-      busiest_hour: busiest[at],
-    })
+// Works out the links' blocking, and adds what they block to their overflow links' loads.
+fn Sizer.pass_overflow(edit self, network: Network, numbers: [Size], edit sized: [SizedLink]) {
+  hours = network.hours.size
+  spans = List.filled_by(sized.size, at => {
+    Span { circuits: sized[at].equipment.circuits, start: at * hours, end: (at + 1) * hours }
+  })
+
+  erlang.find_blocking(@loads, spans, edit @shares)
+  for at, number in numbers {
+    link = network.links[number]
+    (loads, shares) = (@loads.chunk(at, hours), @shares.chunk(at, hours))
+    if not shares.all(share => erlang.meets(share, link.target)) {
+      panic("a link misses its target")
+    }
+
+    sized[at].blocking = shares[sized[at].busiest_hour]
+
+    onto = link.overflow else continue
+    if @fed.last()?.link != onto {
+      @fed.push(FedLink { link: onto, loads: network.traffic(onto) })
+    }
+
+    for hour, edit load in @fed[@fed.size - 1].loads {
+      load += erlang.overflow(loads[hour], shares[hour])
+    }
   }
-
-  sized
 }
 
 // Returns the hour with the most erlangs, or the first of several that tie.
@@ -87,9 +173,4 @@ pub fn busiest_hour(erlangs: [F64]) -> Size {
   }
 
   busiest
-}
-
-// The erlangs that the link blocks in an hour.
-pub fn SizedLink.overflow(self, hour: Size) -> F64 {
-  erlang.overflow(@loads[hour], @blocking[hour])
 }

@@ -1,12 +1,23 @@
+import ./exhaustive
 import ./plain
 import ./samples
 
+// A plan in the network's order, with every link's hourly loads.
+data Listed { links: List<SizedLink>, loads: List<List<F64>>, cost: Money }
+
+fn listed(network: Network) -> Listed {
+  plan = dimension(network)
+  var loads = List.filled(network.links.size, List.filled(network.hours.size, 0.0))
+  for link, edit hourly in loads { plan.copy_loads(network, link, edit hourly) }
+  Listed { links: network.tiers.places.map(place => plan.links[place]), loads, cost: plan.cost }
+}
+
 fn circuits(rows: [Str]) -> List<Int> {
-  dimension(samples.of_rows(rows)).links.map(link => link.equipment.circuits)
+  listed(samples.of_rows(rows)).links.map(link => link.equipment.circuits)
 }
 
 test "a link is sized for its busiest hour, in whole modules" {
-  plan = dimension(samples.of_rows(["a,,1,2,,100,20", "b,,30,1000.50,,20,100"]))
+  plan = listed(samples.of_rows(["a,,1,2,,100,20", "b,,30,1000.50,,20,100"]))
   expect plan.links.map(link => link.equipment.circuits) == [117, 120]
   expect plan.links.map(link => link.busiest_hour) == [0, 1]
   expect plan.cost == 4236
@@ -14,9 +25,9 @@ test "a link is sized for its busiest hour, in whole modules" {
 
 test "overflow passes down a chain, and can move the busiest hour" {
   // a blocks half of its erlang, and b then blocks half of the erlang that it's offered.
-  plan = dimension(samples.of_rows(["c,,1,1,,0.25,0", "b,c,1,1,0.5,0,0.5", "a,b,1,1,0.5,0,1"]))
-  expect plan.links[1].loads == [0.0, 1.0]
-  expect plan.links[0].loads == [0.25, 0.5]
+  plan = listed(samples.of_rows(["c,,1,1,,0.25,0", "b,c,1,1,0.5,0,0.5", "a,b,1,1,0.5,0,1"]))
+  expect plan.loads[1] == [0.0, 1.0]
+  expect plan.loads[0] == [0.25, 0.5]
   expect plan.links[0].busiest_hour == 1
 }
 
@@ -36,14 +47,17 @@ test "a total that's too large for money is refused" {
 expect busiest_hour([1.0, 3.0, 3.0, 2.0]) == 1
 
 fn expect_plain_plan(network: Network) {
-  plan = dimension(network)
+  plan = listed(network)
   expected = plain.dimension(network.links)
   expect plan.links.map(link => link.equipment.circuits) == expected.circuits
   for i, link in plan.links {
-    for hour, load in expected.loads[i] {
-      expect plain.agrees(link.loads[hour], load)
-      expect plain.agrees(link.blocking[hour], plain.blocking(expected.circuits[i], load))
-    }
+    for hour, load in expected.loads[i] { expect plain.agrees(plan.loads[i][hour], load) }
+
+    expect link.load == plan.loads[i][link.busiest_hour] and link.load == plan.loads[i].max()
+    expect plain.agrees(
+      link.blocking,
+      plain.blocking(expected.circuits[i], expected.loads[i][link.busiest_hour]),
+    )
   }
 }
 
@@ -57,12 +71,13 @@ test "a network that fills many blocks of lanes matches the plain version" {
 
 test "no hour misses the target, and no module could be spared" (seed: u64) {
   network = samples.generated(seed, 10, 4)
-  for i, sized in dimension(network).links {
+  plan = listed(network)
+  for i, sized in plan.links {
     (link, circuits) = (network.links[i], sized.equipment.circuits)
     expect circuits % link.module_size == 0
-    expect sized.loads.all(load => plain.meets(circuits, load, F64(link.target)))
+    expect plan.loads[i].all(load => plain.meets(circuits, load, F64(link.target)))
     expect circuits == 0
-      or sized.loads.any(
+      or plan.loads[i].any(
         load => not plain.meets(circuits - link.module_size, load, F64(link.target))
       )
   }
@@ -71,11 +86,28 @@ test "no hour misses the target, and no module could be spared" (seed: u64) {
 test "all that's offered is carried, or lost at a final link" (seed: u64) {
   network = samples.generated(seed, 10, 1)
   var offered = 0.0, carried = 0.0, lost = 0.0
-  for i, sized in dimension(network).links {
+  for i, sized in listed(network).links {
     offered += network.links[i].traffic[0]
-    carried += sized.loads[0] * (1.0 - sized.blocking[0])
-    if network.links[i].overflow is none { lost += sized.overflow(0) }
+    carried += sized.load * (1.0 - sized.blocking)
+    if network.links[i].overflow is none { lost += erlang.overflow(sized.load, sized.blocking) }
   }
 
   expect plain.agrees(carried + lost, offered)
+}
+
+fn expect_exhaustive_plan(network: Network) {
+  (plan, expected) = (listed(network), exhaustive.dimension(network))
+  expect plan.links.map(link => link.equipment.circuits) == expected.circuits
+  expect plan.loads == expected.loads
+}
+
+test "no shortcut changes a bit of any load" (seed: u64, peak: u8, hours: u8) {
+  expect_exhaustive_plan(samples.national(seed, 24, 4.0 * F64(peak)))
+  expect_exhaustive_plan(samples.generated(seed, 10, 1 + hours % 80))
+}
+
+test "nor does cutting a tier into parts and batches" {
+  expect_exhaustive_plan(samples.generated(3, 2000, 3))
+  feeders = List.filled_by(2 * batch_size + 5, i => "{i},hub,1,1,0.3,{i % 7}.25,{i % 11}")
+  expect_exhaustive_plan(samples.of_rows([feeders.join("\n"), "hub,,1,1,,1,2"]))
 }

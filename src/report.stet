@@ -49,8 +49,8 @@ fn sizes(network: Network, plan: Plan, style: Style) -> Text {
     ],
   ]
 
-  for number, sized in plan.links {
-    link = network.links[number]
+  for number, link in network.links {
+    sized = plan.links[network.tiers.places[number]]
     mark = approximate(style.takes_overflow[number])
     rows.push([
       link.name,
@@ -59,8 +59,8 @@ fn sizes(network: Network, plan: Plan, style: Style) -> Text {
       "{sized.equipment.circuits}",
       "{sized.equipment.cost}",
       network.hours[sized.busiest_hour],
-      "{mark}{sized.loads[sized.busiest_hour].to_fixed(2)}",
-      "{mark}{style.percent(sized.blocking[sized.busiest_hour])}",
+      "{mark}{sized.load.to_fixed(2)}",
+      "{mark}{style.percent(sized.blocking)}",
       "{percent(link.target)}%",
     ])
   }
