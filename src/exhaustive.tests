@@ -51,12 +51,14 @@ pub fn dimension(network: Network) -> Settled {
   Settled { circuits, loads }
 }
 
-// `overloads` has each link that misses its target, and its blocking.
-pub data Loss { extra: List<F64>, overloads: List<(Int, F64)> }
+pub data Loss { extra: List<F64>, overloads: List<Overload> }
+
+// A link that misses its target, with its worst hour and its blocking then.
+pub data Overload { link: Int, hour: Int, blocking: F64 }
 
 pub fn lose(network: Network, usual: Settled, lost: Int) -> Loss {
   var extra = usual.loads[lost].map(load => load * (1.0 - blocking(usual.circuits[lost], load)))
-  var overloads = List<(Int, F64)>(), next = network.links[lost].overflow
+  var overloads = List<Overload>(), next = network.links[lost].overflow
   while next is some(i) {
     (circuits, loads) = (usual.circuits[i], usual.loads[i])
     raised = List.filled_by(loads.size, hour => loads[hour] + extra[hour])
@@ -65,7 +67,10 @@ pub fn lose(network: Network, usual: Settled, lost: Int) -> Loss {
     }
 
     worst = blocking(circuits, peak(raised))
-    if worst > 1.0 / inverse_goal(network.links[i].target) { overloads.push((i, worst)) }
+    if worst > 1.0 / inverse_goal(network.links[i].target) {
+      overloads.push(Overload { link: i, hour: peak_hour(raised), blocking: worst })
+    }
+
     next = network.links[i].overflow
   }
 
@@ -139,7 +144,7 @@ fn losses(network: Network, usual: Settled) -> Text {
       ""
     }
 
-    worst_first = overloads.sorted_by(((_, share)) => -share)
+    worst_first = overloads.sorted_by(hit => -hit.blocking)
     worst = worst_first.first()
     rows.push([
       network.links[i].name,
@@ -147,8 +152,8 @@ fn losses(network: Network, usual: Settled) -> Text {
       if peak(extra) > 0.0 { network.hours[peak_hour(extra)] } else { "-" },
       "{mark}{peak(extra).to_fixed(2)}",
       "{overloads.size}",
-      if worst is some((hit, _)) { network.links[hit].name } else { "-" },
-      if worst is some((_, share)) { "{mark}{(100.0 * share).to_fixed(places)}%" } else { "-" },
+      if worst is some(hit) { network.links[hit.link].name } else { "-" },
+      if worst is some(hit) { "{mark}{(100.0 * hit.blocking).to_fixed(places)}%" } else { "-" },
     ])
   }
 

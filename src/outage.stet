@@ -2,19 +2,30 @@
 //
 // Only the links along the lost one's overflow route can be affected. So what it would have carried
 // is followed down that route as a surge, and each link passes on the part that it can't carry.
+//
+// Only the hours that a screen picks are followed, so a total may be a little short. Wherever that
+// could show in the report, the outage is followed again, in every hour that loses anything.
 import math
 import parallel
 import ./erlang { Span }
 import ./network { Network }
 import ./plan { Plan }
+import ./screen { Screen }
 
 // How many outages a thread follows side by side.
 const batch_size = 256
 
+// Bounds loosen with each hop, so on a long route they'd go on long after the surge had died away.
+const max_screened_hops = 8
+
+// A total that may be short by more than this share would leave the order of many others in doubt.
+const max_shortfall = 1e-4
+
 pub data Outage {
   lost_link: Size,
   total_lost: F64 = 0.0,  // The erlang-hours that the network loses, beyond the usual.
-  worst_hour: Size = 0,   // The one that loses most of those, or the first if they tie.
+  shortfall: F64 = 0.0,   // The most that the hours which weren't followed would add to that.
+  worst_hour: Size = 0,   // The one that loses most, or the first if they tie.
   worst_hour_lost: F64 = 0.0,
   links_over_target: Size = 0,
   worst_hit: Overload? = none,  // The one of those that blocks most, or the first if they tie.
@@ -27,25 +38,81 @@ pub data Overload { link: Size, blocking: F64 }
 pub fn worst_first(network: Network, plan: Plan) -> List<Outage> {
   // In this order, the surges in a batch meet the same few links, so no lane waits for another.
   var outages = parallel.map(network.tiers.links, lost_link => Outage { lost_link })
-  outages.parallel_chunks(batch_size, (_, edit batch) => { follow(network, plan, edit batch) })
+  outages.parallel_chunks(batch_size, (_, edit batch) => {
+    follow(network, plan, edit batch, is_exact: false)
+    unclear = List.filled_by(batch.size, at => at).filter(at => not batch[at].is_clear())
+    make_exact(network, plan, edit batch, unclear)
+  })
 
-  outages.sort_by(outage => (-outage.total_lost, outage.lost_link))
+  sort(edit outages)
+  make_exact(network, plan, edit outages, close_calls(outages))
+  sort(edit outages)
   outages
+}
+
+fn sort(edit outages: [Outage]) {
+  outages.sort_by(outage => (-outage.total_lost, outage.lost_link))
+}
+
+// Whether the hours that weren't followed could change none of the outage's own figures.
+fn Outage.is_clear(self) -> Bool {
+  @shortfall == 0.0
+    or (@shortfall < max_shortfall * @worst_hour_lost
+      and (100.0 * @total_lost * (1.0 - 1e-15)).round() == (100.0 * @most_lost()).round())
+}
+
+// The most that the total could be with every hour followed, allowing for its rounding.
+fn Outage.most_lost(self) -> F64 {
+  if @shortfall == 0.0 { @total_lost } else { (@total_lost + @shortfall) * (1.0 + 1e-10) }
+}
+
+// Returns the positions of the sorted outages that have to be made exact to be sure of the order.
+fn close_calls(outages: [Outage]) -> List<Int> {
+  var positions = List<Int>(), most_below = -1.0
+  for at, outage in reverse outages {
+    most = outage.most_lost()
+    may_move = most_below >= outage.total_lost or (at > 0 and most >= outages[at - 1].total_lost)
+    if may_move and outage.shortfall > 0.0 { positions.push(at) }
+    most_below = max(most_below, most)
+  }
+
+  positions
+}
+
+fn make_exact(network: Network, plan: Plan, edit outages: [Outage], take positions: List<Int>) {
+  positions.sort_by_int(at => network.tiers.places[outages[at].lost_link])
+  var exact = positions.map(at => Outage { lost_link: outages[at].lost_link })
+  exact.parallel_chunks(
+    batch_size,
+    (_, edit batch) => follow(network, plan, edit batch, is_exact: true),
+  )
+  for i, at in positions { outages[at] = exact[i] }
 }
 
 // An outage's surges, from `start` up to `end` in a list of them, on their way to `link`.
 data Wave { outage: Size, link: Size, start: Size, end: Size }
 
-// The extra traffic in one hour that no link has carried yet.
-data Surge { hour: Size, erlangs: F64 }
+// The extra traffic in one hour that no link has carried yet, and the links that it's still to be
+// followed through.
+data Surge { hour: Size, erlangs: F64, hops: Size }
 
 // Fills in a batch of blank outages, by moving all their surges a hop at a time.
-fn follow(network: Network, plan: Plan, edit outages: [Outage]) {
-  var waves = List<Wave>(), surges = List<Surge>(), loads = List.filled(network.hours.size, 0.0)
-  for at, outage in outages {
-    start = surges.size
-    plan.copy_loads(network, outage.lost_link, edit loads)
-    for hour, erlangs in loads { surges.push(Surge { hour, erlangs }) }
+fn follow(network: Network, plan: Plan, edit outages: [Outage], is_exact: Bool) {
+  hour_count = network.hours.size
+  var hours = Screen.new(hour_count), loads = List.filled(screen.padded(hour_count), 0.0)
+  var waves = List<Wave>(), surges = List<Surge>()
+  for at, edit outage in outages {
+    (start, hops) = (surges.size, network.hops_to_final[outage.lost_link])
+    plan.copy_loads(network, outage.lost_link, edit loads[..hour_count])
+    if 0 < hops <= max_screened_hops {
+      outage.shortfall = hours.pick(network, plan, outage.lost_link, loads, is_exact)
+      for pick in hours.picks {
+        surges.push(Surge { hour: pick.hour, erlangs: loads[pick.hour], hops: pick.hops })
+      }
+    } else {
+      for hour in 0..hour_count { surges.push(Surge { hour, erlangs: loads[hour], hops }) }
+    }
+
     waves.push(Wave { outage: at, link: outage.lost_link, start, end: surges.size })
   }
 
@@ -89,7 +156,7 @@ fn move_on(
     for from in wave.start..wave.end {
       surge = surges[from]
       surges[surges_kept] = surge
-      surges_kept += Int(surge.erlangs > 0.0)
+      surges_kept += Int((surge.erlangs > 0.0) & (surge.hops > 0))
     }
 
     waves[waves_kept] = Wave { outage: wave.outage, link, start, end: surges_kept }
@@ -143,6 +210,7 @@ fn pass_links(
         usual = usual_lanes[surge]
         surges[surge].erlangs =
           erlang.overflow(loads[lane], shares[lane]) - erlang.overflow(loads[usual], shares[usual])
+        surges[surge].hops -= 1
         worst = if shares[lane] > worst { shares[lane] } else { worst }
         lane += 1
       }

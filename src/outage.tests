@@ -75,7 +75,15 @@ fn expect_plain_outages(network: Network) {
   outages = worst_first(network, dimension(network)).sorted_by(outage => outage.lost_link)
   expect outages.map(outage => Int(outage.lost_link)) == List.filled_by(network.links.size, i => i)
   usual = plain.dimension(network.links)
-  for outage in outages { expect_plain_outage(network, usual, outage) }
+  var exact = outages.map(outage => Outage { lost_link: outage.lost_link })
+  follow(network, dimension(network), edit exact, is_exact: true)
+  for at, outage in outages {
+    expect_plain_outage(network, usual, exact[at])
+
+    // Screening changes nothing but the total, and that by no more than it says.
+    expect outage.total_lost <= exact[at].total_lost <= outage.most_lost()
+    expect Outage { ..outage, total_lost: exact[at].total_lost, shortfall: 0.0 } == exact[at]
+  }
 }
 
 test "outages in small networks match the plain version" (seed: u64, links: u8, hours: u8) {
@@ -84,4 +92,25 @@ test "outages in small networks match the plain version" (seed: u64, links: u8, 
 
 test "outages in several batches match the plain version" {
   expect_plain_outages(samples.generated(2, batch_size + 5, 2))
+}
+
+fn losing(total_lost: F64, shortfall: F64) -> Outage {
+  Outage { lost_link: 0, total_lost, shortfall, worst_hour_lost: total_lost }
+}
+
+test "a total isn't clear if its shortfall is large, or could change how it's rounded" {
+  expect losing(1.004, 1e-6).is_clear() and losing(1.005, 0.0).is_clear()
+  expect not losing(1.0049999, 1e-6).is_clear()
+  expect not losing(0.0, 1e-200).is_clear()
+}
+
+test "totals that could overtake or be overtaken are close calls, unless they're exact" {
+  outages = [
+    losing(9.0, 0.5),
+    losing(5.0, 0.1),
+    losing(4.8, 0.0),
+    losing(4.5, 0.5),
+    losing(1.0, 1.0),
+  ]
+  expect close_calls(outages) == [3, 1]
 }
