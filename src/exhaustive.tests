@@ -39,7 +39,7 @@ fn peak_hour(erlangs: [F64]) -> Int { erlangs.find(peak(erlangs)) else panic("so
 pub data Settled { circuits: List<Int>, loads: List<List<F64>> }
 
 pub fn dimension(network: Network) -> Settled {
-  var loads = network.links.map(link => link.traffic)
+  var loads = List.filled_by(network.links.size, i => network.traffic(i))
   var circuits = List.filled(loads.size, 0)
   for i in List.filled_by(loads.size, i => i).sorted_by(i => -network.hops_to_final[i]) {
     link = network.links[i]
@@ -90,7 +90,7 @@ fn cost(network: Network, usual: Settled, i: Int) -> Money {
 fn summary(network: Network, usual: Settled) -> Text {
   var offered = List.filled(network.hours.size, 0.0), total: Money = 0
   for i in 0..network.links.size {
-    for hour, erlangs in network.links[i].traffic { offered[hour] += erlangs }
+    for hour, erlangs in network.traffic(i) { offered[hour] += erlangs }
     total += cost(network, usual, i)
   }
 
@@ -115,8 +115,8 @@ fn sizes(network: Network, usual: Settled) -> Text {
     (circuits, load) = (usual.circuits[i], peak(usual.loads[i]))
     mark = if takes_overflow(network, i) { "~" } else { "" }
     rows.push([
-      network.links[i].name,
-      if link.overflow is some(onto) { network.links[onto].name } else { "-" },
+      network.names.get(i),
+      if link.overflow is some(onto) { network.names.get(onto) } else { "-" },
       "{circuits / link.module_size} x {link.module_size}",
       "{circuits}",
       "{cost(network, usual, i)}",
@@ -147,12 +147,12 @@ fn losses(network: Network, usual: Settled) -> Text {
     worst_first = overloads.sorted_by(hit => -hit.blocking)
     worst = worst_first.first()
     rows.push([
-      network.links[i].name,
+      network.names.get(i),
       "{mark}{math.sum(extra).to_fixed(2)}",
       if peak(extra) > 0.0 { network.hours[peak_hour(extra)] } else { "-" },
       "{mark}{peak(extra).to_fixed(2)}",
       "{overloads.size}",
-      if worst is some(hit) { network.links[hit.link].name } else { "-" },
+      if worst is some(hit) { network.names.get(hit.link) } else { "-" },
       if worst is some(hit) { "{mark}{(100.0 * hit.blocking).to_fixed(places)}%" } else { "-" },
     ])
   }

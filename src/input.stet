@@ -1,15 +1,29 @@
 // Reads a network from CSV, with a row for each link and a column for each hour.
 import csv
 import ./erlang { Share, Target }
+import ./names { Index, Names }
+import ./traffic { Traffic }
 import ./network { Link, ModuleSize, Money, Network, Price, max_erlangs, max_module_size }
 
 const link_columns: List<Text> = ["link", "overflow", "module", "price", "target"]
 
+// How many links' overflow links a thread looks up at a time.
+const links_per_lookup = 2048
+
 // Says what's wrong with the input, and on which line.
 pub data Invalid { line: Size, message: Text }
 
-// Where a link was found, and the name of its overflow link, which may be on a later line.
-data Source { line: Size, overflow: Text }
+// The links that have been read. They aren't connected yet, since an overflow link may come later.
+type Rows {
+  links: List<Link> = [],
+  lines: List<Size> = [],
+  names: Names = Names.new(),
+  overflow_names: Names = Names.new(),
+  traffic: Traffic,
+}
+
+// What's needed to read a row.
+data Layout { hours: List<Text>, default_target: Target }
 
 pub fn decode(bytes: [u8]) -> Str {
   bytes.utf8() else {
@@ -29,28 +43,15 @@ pub fn parse(text: Str, default_target: Target) -> Network {
 fn parse_rows(text: Str, default_target: Target) -> Network {
   var reader = csv.reader(text, ',')
   if not reader.next() { fail Invalid { line: 1, message: "there's no header" } }
-  hours = parse_header(reader.row, reader.line)
+  layout = Layout { hours: parse_header(reader.row, reader.line), default_target }
 
-  var links = List<Link>(), sources = List<Source>()
-  while reader.next() {
-    links.push(parse_link(reader.row, reader.line, hours, default_target))
-    sources.push(Source { line: reader.line, overflow: reader.row[1].trim() })
-  }
-
-  if links.is_empty() {
+  var rows = Rows { traffic: Traffic.new(layout.hours.size) }
+  while reader.next() { rows.add(reader.row, reader.line, layout) }
+  if rows.links.is_empty() {
     fail Invalid { line: reader.line, message: "there are no links" }
   }
 
-  connect(edit links, sources)
-
-  names = links.map(link => link.name)
-  Network.new(hours, links) catch found {
-    path = found.links.map(link => names[link]).join(" -> ")
-    fail Invalid {
-      line: sources[found.links[0]].line,
-      message: "overflow routes loop: {path} -> {names[found.links[0]]}",
-    }
-  }
+  rows.connect(layout.hours)
 }
 
 // Returns the names of the hours.
@@ -76,8 +77,8 @@ fn parse_header(cells: [Text], line: Size) -> List<Text> {
   hours.keys()
 }
 
-fn parse_link(cells: [Text], line: Size, hours: [Text], default_target: Target) -> Link {
-  expected = link_columns.size + hours.size
+fn Rows.add(edit self, cells: [Text], line: Size, layout: Layout) {
+  expected = link_columns.size + layout.hours.size
   if cells.size != expected {
     fail Invalid { line, message: "expected {expected} cells, but found {cells.size}" }
   }
@@ -97,26 +98,34 @@ fn parse_link(cells: [Text], line: Size, hours: [Text], default_target: Target) 
     cells[3],
     "an amount of 0 or more, with up to 2 decimal places",
   )
-  target = parse_target(cells[4].trim(), default_target) else fail bad_cell(
+  target = parse_target(cells[4].trim(), layout.default_target) else fail bad_cell(
     line,
     "target",
     cells[4],
     "a share above 0 and below 1, with up to 9 decimal places",
   )
 
-  var traffic = List<F64>()
+  var erlangs = List<F64>()
   for hour, cell in cells[link_columns.size..] {
-    traffic.push(
+    erlangs.push(
       parse_erlangs(cell.trim()) else fail bad_cell(
         line,
-        "traffic for {hours[hour]}",
+        "traffic for {layout.hours[hour]}",
         cell,
         "from 0 to {max_erlangs.with_commas()} erlangs",
       )
     )
   }
 
-  Link { name, overflow: none, module_size, price, target, traffic }
+  link = Link { overflow: none, module_size, price, target, traffic: @traffic.add(erlangs) }
+  @push(link, name, cells[1].trim(), line)
+}
+
+fn Rows.push(edit self, link: Link, name: Str, overflow_name: Str, line: Size) {
+  @links.push(link)
+  @names.push(name)
+  @overflow_names.push(overflow_name)
+  @lines.push(line)
 }
 
 fn bad_cell(line: Size, column: Str, cell: Str, expected: Str) -> Invalid {
@@ -136,26 +145,32 @@ fn parse_erlangs(text: Str) -> F64? {
 }
 
 // Gives each link the number of the overflow link that its row names.
-fn connect(edit links: [Link], sources: [Source]) {
-  var numbers = Map<Text, Size>()
-  for number, link in links {
-    if numbers.get(link.name) is some(first) {
-      fail Invalid {
-        line: sources[number].line,
-        message: "'{link.name}' is already on line {sources[first].line}",
-      }
+fn Rows.connect(take self, hours: [Text]) -> Network {
+  Rows { links: unconnected, lines, names: link_names, overflow_names, traffic: own_traffic } =
+    take self
+  index = Index.new(link_names) catch repeated {
+    fail Invalid {
+      line: lines[repeated.again],
+      message: "'{link_names.get(repeated.again)}' is already on line {lines[repeated.first]}",
     }
-
-    numbers[link.name] = number
   }
 
-  for number, source in sources {
-    if source.overflow.is_empty() { continue }
-    onto = numbers.get(source.overflow) else fail Invalid {
-      line: source.line,
-      message: "there's no link named '{source.overflow}' to overflow onto",
+  var links = unconnected
+  links.parallel_chunks(links_per_lookup, (first, edit chunk) => {
+    for at, edit link in chunk {
+      name = overflow_names.get(first + at)
+      if name.is_empty() { continue }
+      link.overflow = index.find(link_names, name) else fail Invalid {
+        line: lines[first + at],
+        message: "there's no link named '{name}' to overflow onto",
+      }
     }
+  })
 
-    links[number].overflow = onto
+  Network.new(hours, links, link_names, own_traffic) catch found {
+    fail Invalid {
+      line: lines[found.first_link],
+      message: "overflow routes loop: {found.names.join(" -> ")} -> {found.names[0]}",
+    }
   }
 }

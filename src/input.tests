@@ -7,11 +7,35 @@ fn refusal(text: Str) -> Text {
 
 fn row_refusal(rows: Str) -> Text { refusal(header + rows) }
 
+// All that a network says of a link.
+data Listed {
+  name: Text,
+  overflow: Size?,
+  module_size: ModuleSize,
+  price: Price,
+  target: Target,
+  traffic: List<F64>,
+}
+
+fn listed(read: Network) -> List<Listed> {
+  List.filled_by(read.links.size, i => {
+    Link { overflow, module_size, price, target, .. } = read.links[i]
+    Listed {
+      name: read.names.get(i),
+      overflow,
+      module_size,
+      price,
+      target,
+      traffic: read.traffic(i),
+    }
+  })
+}
+
 test "every column is read, and a link may overflow onto a later one" {
   read = parse(header + "a,\"b, east\",24,99.5,0.1,1.5,2e1\n\"b, east\",,30,0,,0,7\n", 0.02)
   expect read.hours == ["am", "pm"]
-  expect read.links == [
-    Link {
+  expect listed(read) == [
+    Listed {
       name: "a",
       overflow: 1,
       module_size: 24,
@@ -19,7 +43,7 @@ test "every column is read, and a link may overflow onto a later one" {
       target: 0.1,
       traffic: [1.5, 20.0],
     },
-    Link {
+    Listed {
       name: "b, east",
       overflow: none,
       module_size: 30,
@@ -33,11 +57,11 @@ test "every column is read, and a link may overflow onto a later one" {
 test "a byte-order mark, CR LF, blank lines and spaces around cells change nothing" {
   untidy =
     "\u{feff}link, overflow, module, price, target, am , pm\r\n\r\n a , , 1 , 2 , , 3 , 4 \r\n"
-  expect parse(untidy, 0.01).links == parse(header + "a,,1,2,,3,4", 0.01).links
+  expect listed(parse(untidy, 0.01)) == listed(parse(header + "a,,1,2,,3,4", 0.01))
   expect parse(untidy, 0.01).hours == ["am", "pm"]
 }
 
-expect parse(header + "a,,1,1,,-0,0", 0.01).links[0].traffic[0].bits() == 0
+expect parse(header + "a,,1,1,,-0,0", 0.01).traffic(0)[0].bits() == 0
 
 expect decode(['a', '\n', 0xe9, '\n']) fails Invalid { line: 2, message: "the text isn't UTF-8" }
 

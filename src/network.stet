@@ -1,7 +1,9 @@
 // The links that are to be sized, as the engineer describes them.
 import ./erlang { Target }
+import ./names { Names }
 import ./routes
 import ./tiers { Tiers }
+import ./traffic { Location, Traffic }
 
 // The recurrence takes a step for each circuit, so a slip such as 1e30 would never finish. This is
 // far more than any real link carries, and takes a few seconds.
@@ -13,12 +15,11 @@ pub type Price = Money where it >= 0
 pub type ModuleSize = Int where 1 <= it <= max_module_size
 
 pub data Link {
-  name: Text,
   overflow: Size?,  // The number of the link that takes its blocked calls.
   module_size: ModuleSize,
   price: Price,  // For one module.
   target: Target,
-  traffic: List<F64>,  // Its own, in erlangs, for each hour.
+  traffic: Location,
 }
 
 pub type Network {
@@ -26,6 +27,8 @@ pub type Network {
   pub readonly links: List<Link>,
   pub readonly hops_to_final: List<Size>,
   pub readonly tiers: Tiers,
+  pub readonly names: Names,  // The links'.
+  own_traffic: Traffic,
 }
   // Overflow always gets nearer to a final link, so it can't loop.
   claim @hops_to_final.size == @links.size
@@ -35,18 +38,39 @@ pub type Network {
     }
   }
 
-// Fails with a routes.Loop if the overflow routes have one.
-pub fn Network.new(take hours: List<Text>, take links: List<Link>) -> Network {
-  require hours.size > 0, links.all(link => link.traffic.size == hours.size)
+// The names of the links in a loop, and the number of the first.
+pub data NamedLoop { first_link: Size, names: List<Text> }
+
+// Fails with a NamedLoop if the overflow routes have one.
+pub fn Network.new(
+  take hours: List<Text>,
+  take links: List<Link>,
+  take link_names: Names,
+  take own_traffic: Traffic,
+) -> Network {
+  require hours.size > 0, own_traffic.hour_count == hours.size, link_names.count() == links.size
 
   overflows = links.map(link => link.overflow)
-  hops_to_final = routes.hops_to_final(overflows)
-  Network { hours, links, hops_to_final, tiers: Tiers.new(overflows) }
+  hops_to_final = routes.hops_to_final(overflows) catch found {
+    fail NamedLoop {
+      first_link: found.links[0],
+      names: found.links.map(link => copy link_names.get(link)),
+    }
+  }
+
+  Network {
+    hours,
+    links,
+    hops_to_final,
+    tiers: Tiers.new(overflows),
+    names: link_names,
+    own_traffic,
+  }
 }
 
 // Writes a link's own traffic in each hour, in erlangs.
 pub fn Network.copy_traffic(self, link: Size, edit erlangs: [F64]) {
-  erlangs.copy_from(@links[link].traffic)
+  @own_traffic.copy_to(@links[link].traffic, edit erlangs)
 }
 
 pub fn Network.traffic(self, link: Size) -> List<F64> {

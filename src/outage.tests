@@ -44,7 +44,7 @@ fn carried_by_all(circuits: [Int], loads: [List<F64>], hour: Size) -> F64 {
 fn expect_plain_outage(network: Network, usual: plain.Settled, outage: Outage) {
   var circuits = copy usual.circuits
   circuits[outage.lost_link] = 0
-  loads = plain.loads_with(network.links, circuits)
+  loads = plain.loads_with(network, circuits)
   lost = List.filled_by(network.hours.size, hour => {
     carried_by_all(usual.circuits, usual.loads, hour) - carried_by_all(circuits, loads, hour)
   })
@@ -74,7 +74,7 @@ fn expect_plain_outage(network: Network, usual: plain.Settled, outage: Outage) {
 fn expect_plain_outages(network: Network) {
   outages = worst_first(network, dimension(network)).sorted_by(outage => outage.lost_link)
   expect outages.map(outage => Int(outage.lost_link)) == List.filled_by(network.links.size, i => i)
-  usual = plain.dimension(network.links)
+  usual = plain.dimension(network)
   var exact = outages.map(outage => Outage { lost_link: outage.lost_link })
   follow(network, dimension(network), edit exact, is_exact: true)
   for at, outage in outages {

@@ -1,6 +1,6 @@
 // The plain version, which the tests compare the program with. It's written from the spec and the
 // textbook, a link and an hour at a time, and calls none of the program's calculations.
-import ./network { Link }
+import ./network { Network }
 
 pub fn blocking(circuits: Int, load: F64) -> F64 {
   if load == 0.0 { return 0.0 }
@@ -25,32 +25,36 @@ pub fn circuits_for(loads: [F64], target: F64, module: Int) -> Int {
 pub data Settled { circuits: List<Int>, loads: List<List<F64>> }
 
 // Sizes every link, passes on its overflow, and repeats until no load changes.
-pub fn dimension(links: [Link]) -> Settled {
-  var loads = links.map(link => link.traffic)
+pub fn dimension(network: Network) -> Settled {
+  var loads = own_traffic(network)
   loop {
-    circuits = List.filled_by(links.size, i => {
-      circuits_for(loads[i], F64(links[i].target), links[i].module_size)
+    circuits = List.filled_by(network.links.size, i => {
+      circuits_for(loads[i], F64(network.links[i].target), network.links[i].module_size)
     })
 
-    next = with_overflow(links, circuits, loads)
+    next = with_overflow(network, circuits, loads)
     if next == loads { return Settled { circuits, loads } }
     loads = next
   }
 }
 
 // The loads that the whole network settles on if it has these circuits.
-pub fn loads_with(links: [Link], circuits: [Int]) -> List<List<F64>> {
-  var loads = links.map(link => link.traffic)
+pub fn loads_with(network: Network, circuits: [Int]) -> List<List<F64>> {
+  var loads = own_traffic(network)
   loop {
-    next = with_overflow(links, circuits, loads)
+    next = with_overflow(network, circuits, loads)
     if next == loads { return loads }
     loads = next
   }
 }
 
-fn with_overflow(links: [Link], circuits: [Int], loads: [List<F64>]) -> List<List<F64>> {
-  var next = links.map(link => link.traffic)
-  for i, link in links {
+fn own_traffic(network: Network) -> List<List<F64>> {
+  List.filled_by(network.links.size, i => network.traffic(i))
+}
+
+fn with_overflow(network: Network, circuits: [Int], loads: [List<F64>]) -> List<List<F64>> {
+  var next = own_traffic(network)
+  for i, link in network.links {
     onto = link.overflow else continue
     for hour, load in loads[i] {
       // No number of circuits blocks nothing at all, whatever a float makes of it.

@@ -48,7 +48,7 @@ expect busiest_hour([1.0, 3.0, 3.0, 2.0]) == 1
 
 fn expect_plain_plan(network: Network) {
   plan = listed(network)
-  expected = plain.dimension(network.links)
+  expected = plain.dimension(network)
   expect plan.links.map(link => link.equipment.circuits) == expected.circuits
   for i, link in plan.links {
     for hour, load in expected.loads[i] { expect plain.agrees(plan.loads[i][hour], load) }
@@ -87,7 +87,7 @@ test "all that's offered is carried, or lost at a final link" (seed: u64) {
   network = samples.generated(seed, 10, 1)
   var offered = 0.0, carried = 0.0, lost = 0.0
   for i, sized in listed(network).links {
-    offered += network.links[i].traffic[0]
+    offered += network.traffic(i)[0]
     carried += sized.load * (1.0 - sized.blocking)
     if network.links[i].overflow is none { lost += erlang.overflow(sized.load, sized.blocking) }
   }

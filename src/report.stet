@@ -25,8 +25,8 @@ pub fn text(network: Network, plan: Plan, outages: [Outage]) -> Text {
 
 fn summary(network: Network, plan: Plan) -> Text {
   var offered = List.filled(network.hours.size, 0.0)
-  for link in network.links {
-    for hour, erlangs in link.traffic { offered[hour] += erlangs }
+  for link in 0..network.links.size {
+    for hour, erlangs in network.traffic(link) { offered[hour] += erlangs }
   }
 
   busiest = busiest_hour(offered)
@@ -53,8 +53,8 @@ fn sizes(network: Network, plan: Plan, style: Style) -> Text {
     sized = plan.links[network.tiers.places[number]]
     mark = approximate(style.takes_overflow[number])
     rows.push([
-      link.name,
-      if link.overflow is some(onto) { network.links[onto].name } else { "-" },
+      network.names.get(number),
+      if link.overflow is some(onto) { network.names.get(onto) } else { "-" },
       "{sized.equipment.modules} x {sized.equipment.module_size}",
       "{sized.equipment.circuits}",
       "{sized.equipment.cost}",
@@ -79,7 +79,7 @@ fn losses(network: Network, outages: [Outage], style: Style) -> Text {
     link = network.links[outage.lost_link]
     mark = approximate(link.overflow is not none or style.takes_overflow[outage.lost_link])
     var row: List<Text> = [
-      link.name,
+      network.names.get(outage.lost_link),
       "{mark}{outage.total_lost.to_fixed(2)}",
       if outage.total_lost > 0.0 { network.hours[outage.worst_hour] } else { "-" },
       "{mark}{outage.worst_hour_lost.to_fixed(2)}",
@@ -87,7 +87,7 @@ fn losses(network: Network, outages: [Outage], style: Style) -> Text {
     ]
 
     if outage.worst_hit is some(hit) {
-      row.push(network.links[hit.link].name)
+      row.push(network.names.get(hit.link))
       row.push("{mark}{style.percent(hit.blocking)}")
     } else {
       row.append(["-", "-"])

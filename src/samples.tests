@@ -3,6 +3,8 @@ import math
 import random
 import ./erlang { Target }
 import ./input
+import ./names { Names }
+import ./traffic { Traffic }
 import ./network { Link, Network }
 
 // Reads rows that have two hours, am and pm.
@@ -17,19 +19,20 @@ pub fn generated(seed: u64, link_count: Size, hour_count: Size) -> Network {
   rng.shuffle(edit numbers)
 
   targets: [Target; 5] = [0.000001, 0.01, 0.02, 0.2, 0.9]
+  var link_names = Names.new(), own_traffic = Traffic.new(hour_count)
   var links = List.filled_by(link_count, number => {
+    link_names.push("link{number}")
     peak = [0.0, 0.001, 2.0, 10.0, 40.0][rng.below(5)]
     Link {
-      name: "link{number}",
       overflow: none,
       module_size: [1, 1, 2, 24, 30][rng.below(5)],
       price: 12.34,
       target: targets[rng.below(5)],
-      traffic: List.filled_by(hour_count, _ => if rng.below(5) == 0 {
+      traffic: own_traffic.add(List.filled_by(hour_count, _ => if rng.below(5) == 0 {
         0.0
       } else {
         peak * rng.float()
-      }),
+      })),
     }
   })
 
@@ -37,7 +40,7 @@ pub fn generated(seed: u64, link_count: Size, hour_count: Size) -> Network {
     if rng.below(5) > 0 { links[numbers[at]].overflow = numbers[rng.below(at)] }
   }
 
-  Network.new(List.filled_by(hour_count, hour => "h{hour}"), links)
+  Network.new(List.filled_by(hour_count, hour => "h{hour}"), links, link_names, own_traffic)
 }
 
 // Returns the CSV of a small national network. Each tier has three times the links of the one that

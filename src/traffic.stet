@@ -1,0 +1,63 @@
+// Keeps links' hourly traffic. Most is in hundredths of an erlang that fit in 16 bits, and such a
+// link takes a quarter of the memory. Either way, it reads back exactly.
+
+pub type Traffic { pub readonly hour_count: Size, pages: List<Page> }
+
+// The hours of several links, end to end. Each thread fills pages of its own.
+type Page { hundredths: List<u16> = [], erlangs: List<F64> = [] }
+
+// Where a link's hours are kept.
+pub type Location { page: u32, row: u32, is_packed: Bool }
+
+// Sets aside room for this many packed hours.
+pub fn Traffic.new(hour_count: Size, room: Size = 0) -> Traffic {
+  var page = Page {}
+  page.hundredths.reserve_exact(room)
+  Traffic { hour_count, pages: [page] }
+}
+
+pub fn Traffic.add(edit self, erlangs: [F64]) -> Location {
+  require erlangs.size == @hour_count
+
+  hundredths = erlangs.filter_map(load => to_hundredths(load))
+  if hundredths.size == erlangs.size { return @add_hundredths(hundredths) }
+
+  page = @pages.size - 1
+  row = @pages[page].erlangs.size / @hour_count
+  @pages[page].erlangs.extend(erlangs)
+  Location { page: u32(page), row: u32(row), is_packed: false }
+}
+
+pub fn Traffic.add_hundredths(edit self, hundredths: [u16]) -> Location {
+  require hundredths.size == @hour_count
+
+  page = @pages.size - 1
+  row = @pages[page].hundredths.size / @hour_count
+  @pages[page].hundredths.extend(hundredths)
+  Location { page: u32(page), row: u32(row), is_packed: true }
+}
+
+pub fn Traffic.copy_to(self, at: Location, edit erlangs: [F64]) {
+  page = @pages[at.page]
+  if at.is_packed {
+    unpack(page.hundredths.chunk(at.row, @hour_count), edit erlangs)
+  } else {
+    erlangs.copy_from(page.erlangs.chunk(at.row, @hour_count))
+  }
+}
+
+simd fn unpack(hundredths: [u16], edit erlangs: [F64]) {
+  require erlangs.size == hundredths.size
+
+  for hour, count in hundredths { erlangs[hour] = to_erlangs(count) }
+}
+
+// The same as dividing by 100, which is slower. The second constant is what 0.01 lacks as a float.
+inline fn to_erlangs(hundredths: u16) -> F64 {
+  F64(hundredths).mul_add(0.01, F64(hundredths) * -2.0816681711721684e-19)
+}
+
+fn to_hundredths(erlangs: F64) -> u16? {
+  hundredths = try u16.of(try (100.0 * erlangs + 0.5).to_int())
+  if to_erlangs(hundredths) == erlangs { hundredths } else { none }
+}
