@@ -14,16 +14,17 @@ const links_per_lookup = 2048
 pub data Invalid { line: Size, message: Text }
 
 // The links that have been read. They aren't connected yet, since an overflow link may come later.
-type Rows {
+pub type Rows {
   links: List<Link> = [],
   lines: List<Size> = [],
   names: Names = Names.new(),
   overflow_names: Names = Names.new(),
   traffic: Traffic,
+  line_count: Size = 0,  // Including blank lines, if the text is read in pieces.
 }
 
 // What's needed to read a row.
-data Layout { hours: List<Text>, default_target: Target }
+pub data Layout { hours: List<Text>, default_target: Target }
 
 pub fn decode(bytes: [u8]) -> Str {
   bytes.utf8() else {
@@ -52,6 +53,52 @@ fn parse_rows(text: Str, default_target: Target) -> Network {
   }
 
   rows.connect(layout.hours)
+}
+
+// Returns none unless the line is a valid header.
+pub fn Layout.of_header(line: [u8], default_target: Target) -> Layout? {
+  var reader = csv.reader(try line.utf8(), ',')
+  has_row = reader.next() catch _ { return none }
+  if not has_row { return none }
+  hours = parse_header(reader.row, 1) catch _ { return none }
+  Layout { hours, default_target }
+}
+
+pub fn Rows.after_header(layout: Layout) -> Rows {
+  Rows { traffic: Traffic.new(layout.hours.size), line_count: 1 }
+}
+
+// Returns none unless every line is blank or a valid row.
+pub fn Rows.of_lines(text: [u8], layout: Layout) -> Rows? {
+  lines = text.split_inclusive('\n')
+  room = min(lines.size * layout.hours.size, text.size)
+  var rows = Rows { traffic: Traffic.new(layout.hours.size, room), line_count: lines.size }
+  for at, line in lines {
+    // A reader would drop this mark, though it's part of a name here.
+    if line.starts_with("\u{feff}") { return none }
+    rows.add_line(try line.utf8(), at + 1, layout) catch _ { return none }
+  }
+
+  rows
+}
+
+fn Rows.add_line(edit self, text: Str, line: Size, layout: Layout) {
+  var reader = csv.reader(text, ',')
+  if reader.next() { @add(reader.row, line, layout) }
+}
+
+pub fn Rows.is_empty(self) -> Bool { @links.is_empty() }
+
+pub fn Rows.append(edit self, take later: Rows) {
+  pages_before = @traffic.append(take later.traffic)
+  for link in later.links {
+    @links.push(Link { ..link, traffic: link.traffic.after(pages_before) })
+  }
+
+  for line in later.lines { @lines.push(@line_count + line) }
+  @names.extend(later.names)
+  @overflow_names.extend(later.overflow_names)
+  @line_count += later.line_count
 }
 
 // Returns the names of the hours.
@@ -145,8 +192,8 @@ fn parse_erlangs(text: Str) -> F64? {
 }
 
 // Gives each link the number of the overflow link that its row names.
-fn Rows.connect(take self, hours: [Text]) -> Network {
-  Rows { links: unconnected, lines, names: link_names, overflow_names, traffic: own_traffic } =
+pub fn Rows.connect(take self, hours: [Text]) -> Network {
+  Rows { links: unconnected, lines, names: link_names, overflow_names, traffic: own_traffic, .. } =
     take self
   index = Index.new(link_names) catch repeated {
     fail Invalid {

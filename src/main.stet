@@ -4,7 +4,9 @@ import system
 import ./equipment { TooCostly }
 import ./erlang { Target }
 import ./input { Invalid }
+import ./network { Network }
 import ./outage
+import ./pieces
 import ./plan
 import ./report
 
@@ -24,8 +26,30 @@ table Exit    | code: u8 {
   output_lost | 3
 }
 
-fn report_for(bytes: [u8], default_target: Target) -> Text {
-  network = input.parse(input.decode(bytes), default_target)
+fn read_network(path: Path?, default_target: Target) -> Network {
+  opened = if path is some(name) { io.open(name) } else { io.open_stdin() }
+  file = take opened else return parse_bytes(io.stdin().read_all(), default_target)
+  if file.stat().kind is not :file { return parse_bytes(file.reader().read_all(), default_target) }
+
+  // A read that fails is tried again below, and reported there.
+  in_pieces = pieces.parse(file.size(), pieces.usual_size, default_target, (start, end) => {
+    file.read_exact(start, end - start) catch _ { none }
+  })
+
+  take in_pieces else input.parse(input.decode(file.reader().read_all()), default_target)
+}
+
+fn parse_bytes(bytes: [u8], default_target: Target) -> Network {
+  pieces.parse(
+    bytes.size,
+    pieces.usual_size,
+    default_target,
+    (start, end) => copy bytes[start..end],
+  ) else input.parse(input.decode(bytes), default_target)
+}
+
+fn report_for(options: Options) -> Text {
+  network = read_network(options.file?.path(), options.target)
   sized = plan.dimension(network)
   report.text(network, sized, outage.worst_first(network, sized))
 }
@@ -36,12 +60,9 @@ fn stop(exit: Exit, message: Str) -> u8 {
 
 fn main() -> u8 {
   options = cli.read<Options>("trunks") catch e { return cli.report(e) }
-  bytes = io.reader_or_stdin(options.file?.path()).read_all() catch e {
-    return stop(:unreadable, "{e}")
-  }
-
-  text = report_for(bytes, options.target) catch e {
+  text = report_for(options) catch e {
     return match e {
+      io.Error(error) => stop(:unreadable, "{error}")
       Invalid(invalid) => stop(:refused, "line {invalid.line}: {invalid.message}")
       TooCostly(_) => stop(:refused, "the equipment's cost is too large to add up")
     }

@@ -11,6 +11,12 @@ pub fn Names.push(edit self, name: Str) {
   @bounds.push(@text.size)
 }
 
+pub fn Names.extend(edit self, later: Names) {
+  start = @text.size
+  for end in later.bounds[1..] { @bounds.push(start + end) }
+  @text.add(later.text)
+}
+
 // A slot has 0 if it's empty, or else one more than a name's number. At least half are empty.
 pub type Index { slots: List<u32> }
 

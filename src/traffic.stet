@@ -37,6 +37,19 @@ pub fn Traffic.add_hundredths(edit self, hundredths: [u16]) -> Location {
   Location { page: u32(page), row: u32(row), is_packed: true }
 }
 
+// Returns how many pages now come before the later ones, which their locations have to allow for.
+pub fn Traffic.append(edit self, take later: Traffic) -> Size {
+  require later.hour_count == @hour_count
+
+  pages_before = @pages.size
+  @pages.append(take later.pages)
+  pages_before
+}
+
+pub fn Location.after(self, pages: Size) -> Location {
+  Location { ..self, page: u32(@page + pages) }
+}
+
 pub fn Traffic.copy_to(self, at: Location, edit erlangs: [F64]) {
   page = @pages[at.page]
   if at.is_packed {
