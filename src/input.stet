@@ -1,11 +1,14 @@
 // Reads a network from CSV, with a row for each link and a column for each hour.
 import csv
 import ./erlang { Share, Target }
+import ./hundredths { Scanner }
 import ./names { Index, Names }
 import ./traffic { Traffic }
 import ./network { Link, ModuleSize, Money, Network, Price, max_erlangs, max_module_size }
 
 const link_columns: List<Text> = ["link", "overflow", "module", "price", "target"]
+
+const csv_marks = ascii_set(",\"\r")
 
 // How many links' overflow links a thread looks up at a time.
 const links_per_lookup = 2048
@@ -73,13 +76,50 @@ pub fn Rows.of_lines(text: [u8], layout: Layout) -> Rows? {
   lines = text.split_inclusive('\n')
   room = min(lines.size * layout.hours.size, text.size)
   var rows = Rows { traffic: Traffic.new(layout.hours.size, room), line_count: lines.size }
+  var scanner = Scanner.new(layout.hours.size), start: Size = 0
   for at, line in lines {
     // A reader would drop this mark, though it's part of a name here.
     if line.starts_with("\u{feff}") { return none }
-    rows.add_line(try line.utf8(), at + 1, layout) catch _ { return none }
+
+    cells = line.strip_suffix("\r\n") else line.strip_suffix("\n") else line
+    if not rows.add_usual(text[..start + cells.size], start, at + 1, layout, edit scanner) {
+      rows.add_line(try line.utf8(), at + 1, layout) catch _ { return none }
+    }
+
+    start += line.size
   }
 
   rows
+}
+
+// Adds the row from `start` to the end of the text, if it's valid, has no quotes and has traffic
+// that the scanner can read. Returns whether it did.
+fn Rows.add_usual(
+  edit self,
+  text: [u8],
+  start: Size,
+  line: Size,
+  layout: Layout,
+  edit scanner: Scanner,
+) -> Bool {
+  var ends = [0; 5], size = 0
+  for edit end in ends {
+    end = size + text[start + size..].find_in_or_end(csv_marks)
+    if text.get(start + end) != ',' { return false }
+    size = end + 1
+  }
+
+  cells = text[start..start + size].utf8() else return false
+  name = cells[..ends[0]].trim()
+  module_size = parse_module_size(cells[ends[1] + 1..ends[2]]) else return false
+  price = parse_price(cells[ends[2] + 1..ends[3]].trim()) else return false
+  target = parse_target(cells[ends[3] + 1..ends[4]].trim(), layout.default_target) else return false
+  if name.is_empty() or not scanner.scan(text, start + size) { return false }
+
+  location = @traffic.add_hundredths(scanner.cells())
+  link = Link { overflow: none, module_size, price, target, traffic: location }
+  @push(link, name, cells[ends[0] + 1..ends[1]].trim(), line)
+  true
 }
 
 fn Rows.add_line(edit self, text: Str, line: Size, layout: Layout) {

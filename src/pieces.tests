@@ -52,9 +52,12 @@ test "it gives up on a text whose lines aren't all valid rows" {
 expect in_pieces(concat([header, [0xe9], ",,1,1,,1,1"]), 8) is none
 
 test "a damaged text is read as it would be whole, or not at all" (piece_size: u8) {
-  var text = copy "{header}a,b,24,9.5,0.1,10.25,2\r\nb,,30,0,,0.5,655.35\nc,b,1,1,,0,3.00".bytes
+  // The first row is long enough that the scanner can read those after it.
+  first_row = "{"z".repeat(60)},,1,1,,1,1\n"
+  var text =
+    copy "{header}{first_row}a,b,24,9.5,0.1,10.25,2\r\nb,,30,0,,0.5,655.35\nc,b,1,1,,0,3.00".bytes
   for _ in 0..Sim.below(4) {
-    at = header.size + Sim.below(text.size - header.size)
+    at = text.size - 1 - Sim.below(text.size - header.size - first_row.size)
     byte = sim.one_of(",,..0169 \"\r\n-+e/:é".bytes)
     match Sim.below(3) {
       0 => text[at] = byte
