@@ -1,4 +1,5 @@
 import cli
+import cores
 import io
 import system
 import ./equipment { TooCostly }
@@ -8,7 +9,7 @@ import ./network { Network }
 import ./outage
 import ./pieces
 import ./plan
-import ./report
+import ./report { Report }
 
 // Sizes telephone links for a blocking target, allowing for overflow between them.
 // FILE is CSV, with the header link,overflow,module,price,target and then a name for each hour.
@@ -24,6 +25,7 @@ table Exit    | code: u8 {
   refused     | 1
   unreadable  | 2
   output_lost | 3
+  pipe_closed | 141  // As a shell reports SIGPIPE.
 }
 
 fn read_network(path: Path?, default_target: Target) -> Network {
@@ -48,10 +50,29 @@ fn parse_bytes(bytes: [u8], default_target: Target) -> Network {
   ) else input.parse(input.decode(bytes), default_target)
 }
 
-fn report_for(options: Options) -> Text {
+fn print(sized: Report) -> u8 {
+  _ = cores.fold(
+    sized.pieces(),
+    :in_order,
+    0,
+    piece => sized.bytes(piece),
+    (edit _, take bytes) => io.write_stdout(bytes),
+  ) catch e {
+    return if e.reason is :closed {
+      Exit.pipe_closed.code
+    } else {
+      stop(:output_lost, "output was lost: {e}")
+    }
+  }
+
+  0
+}
+
+fn run(options: Options) -> u8 {
   network = read_network(options.file?.path(), options.target)
   sized = plan.dimension(network)
-  report.text(network, sized, outage.worst_first(network, sized))
+  outages = outage.worst_first(network, sized)
+  print(Report.new(network, sized, outages))
 }
 
 fn stop(exit: Exit, message: Str) -> u8 {
@@ -60,15 +81,11 @@ fn stop(exit: Exit, message: Str) -> u8 {
 
 fn main() -> u8 {
   options = cli.read<Options>("trunks") catch e { return cli.report(e) }
-  text = report_for(options) catch e {
+  run(options) catch e {
     return match e {
       io.Error(error) => stop(:unreadable, "{error}")
       Invalid(invalid) => stop(:refused, "line {invalid.line}: {invalid.message}")
       TooCostly(_) => stop(:refused, "the equipment's cost is too large to add up")
     }
   }
-
-  io.with_stdout(add => add(text)) catch e { return stop(:output_lost, "output was lost: {e}") }
-
-  0
 }

@@ -1,6 +1,6 @@
 // Keeps many short names in one text, and finds them by hashing.
 
-pub type Names { text: Text, bounds: List<Size> }
+pub type Names { pub readonly text: Text, bounds: List<Size> }
 
 pub fn Names.new() -> Names { Names { text: "", bounds: [0] } }
 pub fn Names.count(self) -> Size { @bounds.size - 1 }

@@ -78,3 +78,14 @@ pub fn Network.traffic(self, link: Size) -> List<F64> {
   @copy_traffic(link, edit erlangs)
   erlangs
 }
+
+// All the links' own traffic in each hour.
+pub simd fn Network.total_traffic(self) -> List<F64> {
+  var total = List.filled(@hours.size, 0.0), erlangs = List.filled(@hours.size, 0.0)
+  for link in 0..@links.size {
+    @copy_traffic(link, edit erlangs)
+    for hour, edit sum in total { sum += erlangs[hour] }
+  }
+
+  total
+}

@@ -1,11 +1,13 @@
-// Words a plan for the engineer.
-import unicode { Align }
+// Words a plan for the engineer, in pieces that can be written on any core.
+import parallel
+import unicode
+import ./columns { Cells, Ruler, Writer, to_units }
 import ./erlang { Target }
 import ./network { Network }
 import ./outage { Outage }
 import ./plan { Plan, busiest_hour }
 
-type Percent = Decimal(7)  // Holds any Target exactly.
+const rows_per_piece = 1024
 
 const approximation_note = """
   ~ Overflow figures are approximate, and so are the sizes and costs that follow from them.
@@ -13,22 +15,77 @@ const approximation_note = """
     the links that take it.
   """
 
-pub fn text(network: Network, plan: Plan, outages: [Outage]) -> Text {
-  style = Style.of(network)
-  [
-    summary(network, plan),
-    sizes(network, plan, style),
-    losses(network, outages, style),
-    "{approximation_note}\n",
-  ].join("\n")
+// Each has a row for every link. A heading that starts with > is aligned right.
+pub table Table | headings: Str {
+  sizes         | "link,overflow,>modules,>circuits,>cost,busiest hour,>erlangs,>blocking,>target"
+  losses        | "link,>erlang-hours,worst hour,>erlangs,>links over target,worst hit,>blocking"
+}
+
+const sizes_title = "Sizes, with each link's load and blocking in its busiest hour"
+
+const losses_title =
+  "Losing a link: the extra traffic that's lost, and the other links that then miss their targets"
+
+pub type Piece = words(Text) | rows(Rows)
+
+// Some of a table's rows, after its headings if they're the first.
+pub data Rows { of: Table, widths: List<Int>, start: Size, end: Size }
+
+pub type Report {
+  network: read Network,
+  plan: read Plan,
+  outages: [Outage],
+  percent_places: Size,
+  has_plain_names: Bool,
+  has_plain_hours: Bool,
+}
+
+pub fn Report.new(network: Network, plan: Plan, outages: [Outage]) -> Report {
+  // With fewer places than a target has, blocking that meets it could be rounded to above it.
+  percent_places = parallel.reduce(
+    network.links,
+    Size(3),
+    (most, link) => max(most, percent(link.target).1),
+    (a, b) => max(a, b),
+  )
+
+  Report {
+    network,
+    plan,
+    outages,
+    percent_places,
+    has_plain_names: columns.is_printable_ascii(network.names.text),
+    has_plain_hours: network.hours.all(hour => columns.is_printable_ascii(hour)),
+  }
+}
+
+pub fn Report.pieces(self) -> List<Piece> {
+  (top, tables) = parallel.both_complete(
+    () => summary(@network, @plan),
+    () => (@table_pieces(:sizes), @table_pieces(:losses)),
+  )
+
+  var pieces: List<Piece> = [:words("{top}\n{sizes_title}\n")]
+  pieces.append(tables.0)
+  pieces.push(:words("\n{losses_title}\n"))
+  pieces.append(tables.1)
+  pieces.push(:words("\n{approximation_note}\n"))
+  pieces
+}
+
+pub fn Report.bytes(self, piece: Piece) -> List<u8> {
+  match piece {
+    :words(text) => copy text.bytes
+    :rows(rows) => {
+      var writer = Writer.new(rows.widths, rows.end - rows.start + Int(rows.start == 0))
+      @add_rows(rows.of, rows.start, rows.end, edit writer)
+      writer.into_bytes()
+    }
+  }
 }
 
 fn summary(network: Network, plan: Plan) -> Text {
-  var offered = List.filled(network.hours.size, 0.0)
-  for link in 0..network.links.size {
-    for hour, erlangs in network.traffic(link) { offered[hour] += erlangs }
-  }
-
+  offered = network.total_traffic()
   busiest = busiest_hour(offered)
   unicode.format_table(
     [
@@ -41,86 +98,118 @@ fn summary(network: Network, plan: Plan) -> Text {
   )
 }
 
-fn sizes(network: Network, plan: Plan, style: Style) -> Text {
-  var rows: List<List<Text>> = [
-    [
-      "link", "overflow", "modules", "circuits", "cost", "busiest hour", "erlangs", "blocking",
-      "target",
-    ],
-  ]
+// Measures a table, and cuts it into pieces.
+fn Report.table_pieces(self, of: Table) -> List<Piece> {
+  count = @network.links.size
+  ranges = List<(Size, Size)>.filled_by(count.ceil_div(rows_per_piece), piece => {
+    (piece * rows_per_piece, min((piece + 1) * rows_per_piece, count))
+  })
 
-  for number, link in network.links {
-    sized = plan.links[network.tiers.places[number]]
-    mark = approximate(style.takes_overflow[number])
-    rows.push([
-      network.names.get(number),
-      if link.overflow is some(onto) { network.names.get(onto) } else { "-" },
-      "{sized.equipment.modules} x {sized.equipment.module_size}",
-      "{sized.equipment.circuits}",
-      "{sized.equipment.cost}",
-      network.hours[sized.busiest_hour],
-      "{mark}{sized.load.to_fixed(2)}",
-      "{mark}{style.percent(sized.blocking)}",
-      "{percent(link.target)}%",
-    ])
-  }
+  ruler = parallel.fold(
+    ranges.size,
+    ranges.size,
+    Ruler.new(of.headings.split(',').count()),
+    (edit part, piece) => @add_rows(of, ranges[piece].0, ranges[piece].1, edit part),
+    (edit part, take later) => part.include(later),
+  )
 
-  alignments: List<Align> = [:left, :left, :right, :right, :right, :left, :right, :right, :right]
-  "Sizes, with each link's load and blocking in its busiest hour\n"
-    + unicode.format_table(rows, alignments)
+  ranges.map(((start, end)) => Piece.rows(Rows { of, widths: ruler.widths, start, end }))
 }
 
-fn losses(network: Network, outages: [Outage], style: Style) -> Text {
-  var rows: List<List<Text>> = [
-    ["link", "erlang-hours", "worst hour", "erlangs", "links over target", "worst hit", "blocking"],
-  ]
+fn Report.add_rows<C: Cells>(self, of: Table, start: Size, end: Size, edit cells: C) {
+  if start == 0 { add_headings(of, edit cells) }
+  match of {
+    :sizes => for number in start..end { @add_size(number, edit cells) }
+    :losses => for outage in @outages[start..end] { @add_loss(outage, edit cells) }
+  }
+}
 
-  for outage in outages {
-    link = network.links[outage.lost_link]
-    mark = approximate(link.overflow is not none or style.takes_overflow[outage.lost_link])
-    var row: List<Text> = [
-      network.names.get(outage.lost_link),
-      "{mark}{outage.total_lost.to_fixed(2)}",
-      if outage.total_lost > 0.0 { network.hours[outage.worst_hour] } else { "-" },
-      "{mark}{outage.worst_hour_lost.to_fixed(2)}",
-      "{outage.links_over_target}",
-    ]
-
-    if outage.worst_hit is some(hit) {
-      row.push(network.names.get(hit.link))
-      row.push("{mark}{style.percent(hit.blocking)}")
+fn add_headings<C: Cells>(of: Table, edit cells: C) {
+  for heading in of.headings.split(',') {
+    if heading.strip_prefix(">") is some(text) {
+      cells.right()
+      cells.prepend(text)
     } else {
-      row.append(["-", "-"])
-    }
-
-    rows.push(row)
-  }
-
-  alignments: List<Align> = [:left, :right, :left, :right, :right, :left, :right]
-  "Losing a link: the extra traffic that's lost, and the other links that then miss their targets\n"
-    + unicode.format_table(rows, alignments)
-}
-
-// How to show figures, which depends on the whole network.
-type Style { takes_overflow: List<Bool>, percent_places: Size }
-
-fn Style.of(network: Network) -> Style {
-  // With fewer places than a target has, blocking that meets it could be rounded to above it.
-  var takes_overflow = List.filled(network.links.size, false), percent_places: Size = 3
-  for link in network.links {
-    if link.overflow is some(onto) { takes_overflow[onto] = true }
-    if percent(link.target).cut('.').1 is some(digits) {
-      percent_places = max(percent_places, digits.size)
+      cells.left(heading, true)
     }
   }
 
-  Style { takes_overflow, percent_places }
+  cells.end_row()
 }
 
-fn Style.percent(self, share: F64) -> Text { "{(100.0 * share).to_fixed(@percent_places)}%" }
+fn Report.add_size<C: Cells>(self, number: Size, edit cells: C) {
+  (link, place) = (@network.links[number], @network.tiers.places[number])
+  sized = @plan.links[place]
+  is_approximate = @network.tiers.has_feeders(place)
 
-fn percent(target: Target) -> Text { Percent.units(target.units).text().without_trailing_zeros() }
+  @add_name(number, edit cells)
+  @add_name(link.overflow, edit cells)
+  add_decimal(sized.equipment.module_size, 0, edit cells)
+  cells.prepend(" x ")
+  cells.prepend_decimal(sized.equipment.modules, 0)
+  add_decimal(sized.equipment.circuits, 0, edit cells)
+  add_decimal(sized.equipment.cost.units, 2, edit cells)
+  cells.left(@network.hours[sized.busiest_hour], @has_plain_hours)
+  add_erlangs(sized.load, is_approximate, edit cells)
+  @add_blocking(sized.blocking, is_approximate, edit cells)
+  (units, places) = percent(link.target)
+  add_percent(units, places, edit cells)
+  cells.end_row()
+}
 
-fn approximate(is_approximate: Bool) -> Str {
-  if is_approximate { "~" } else { "" }
+fn Report.add_loss<C: Cells>(self, outage: Outage, edit cells: C) {
+  place = @network.tiers.places[outage.lost_link]
+  is_approximate = not @network.tiers.is_final(place) or @network.tiers.has_feeders(place)
+
+  @add_name(outage.lost_link, edit cells)
+  add_erlangs(outage.total_lost, is_approximate, edit cells)
+  cells.left(
+    if outage.total_lost > 0.0 { @network.hours[outage.worst_hour] } else { "-" },
+    @has_plain_hours,
+  )
+  add_erlangs(outage.worst_hour_lost, is_approximate, edit cells)
+  add_decimal(outage.links_over_target, 0, edit cells)
+  @add_name(outage.worst_hit?.link, edit cells)
+  if outage.worst_hit is some(hit) {
+    @add_blocking(hit.blocking, is_approximate, edit cells)
+  } else {
+    cells.right()
+    cells.prepend("-")
+  }
+
+  cells.end_row()
+}
+
+inline fn Report.add_name<C: Cells>(self, link: Size?, edit cells: C) {
+  cells.left(if link is some(number) { @network.names.get(number) } else { "-" }, @has_plain_names)
+}
+
+inline fn Report.add_blocking<C: Cells>(self, share: F64, is_approximate: Bool, edit cells: C) {
+  add_percent(to_units(100.0 * share, @percent_places), @percent_places, edit cells)
+  if is_approximate { cells.prepend("~") }
+}
+
+inline fn add_erlangs<C: Cells>(erlangs: F64, is_approximate: Bool, edit cells: C) {
+  add_decimal(to_units(erlangs, 2), 2, edit cells)
+  if is_approximate { cells.prepend("~") }
+}
+
+inline fn add_percent<C: Cells>(units: Int, places: Size, edit cells: C) {
+  cells.right()
+  cells.prepend("%")
+  cells.prepend_decimal(units, places)
+}
+
+inline fn add_decimal<C: Cells>(units: Int, places: Size, edit cells: C) {
+  cells.right()
+  cells.prepend_decimal(units, places)
+}
+
+// Returns the units and places of a target as a percentage, with no trailing zeros.
+fn percent(target: Target) -> (Int, Size) {
+  var units = target.units, places: Size = 7
+  if units % 10_000 == 0 { (units, places) = (units / 10_000, places - 4) }
+  if units % 100 == 0 { (units, places) = (units / 100, places - 2) }
+  if units % 10 == 0 { (units, places) = (units / 10, places - 1) }
+  (units, places)
 }

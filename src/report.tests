@@ -3,11 +3,14 @@ import ./outage { worst_first }
 import ./plan { dimension }
 import ./samples
 
-fn report_on(rows: [Str]) -> Text {
-  network = samples.of_rows(rows)
+fn text(network: Network) -> Text {
   plan = dimension(network)
-  text(network, plan, worst_first(network, plan))
+  outages = worst_first(network, plan)
+  report = Report.new(network, plan, outages)
+  report.pieces().flat_map(piece => report.bytes(piece)).into_text() else panic("it's UTF-8")
 }
+
+fn report_on(rows: [Str]) -> Text { text(samples.of_rows(rows)) }
 
 // The rows that begin with a link's name, with one space between cells.
 fn rows_for(report: Str, name: Str) -> List<Text> {
@@ -45,8 +48,7 @@ test "a name can't send control characters to the terminal" {
 }
 
 fn expect_exhaustive_report(network: Network) {
-  plan = dimension(network)
-  sections = text(network, plan, worst_first(network, plan)).split_text("\n\n")
+  sections = text(network).split_text("\n\n")
   expected = exhaustive.tables(network)
   expect sections[0].lines() == expected[0].lines()
   expect sections[1].lines()[1..] == expected[1].lines()
@@ -63,4 +65,14 @@ test "national networks get the report that has no shortcuts" (seed: u64, peak: 
 
 test "a week of heavy traffic gets the report that has no shortcuts" {
   expect_exhaustive_report(samples.national(1, 168, 3000.0))
+}
+
+test "so does a network whose tables take several pieces" {
+  expect_exhaustive_report(samples.generated(4, rows_per_piece + 5, 3))
+}
+
+test "and one with names that aren't plain" {
+  expect_exhaustive_report(samples.of_rows([
+    "東京,\"a\nb\",1,5,0.5,9,0", "\"a\nb\",,1,5,0.123456,0.5,0",
+  ]))
 }

@@ -47,3 +47,5 @@ fn add_chain(edit links: List<Size>, first: Size, next: [Size]) {
 pub fn Tiers.has_feeders(self, place: Size) -> Bool {
   @feeder_starts[place] < @feeder_starts[place + 1]
 }
+
+pub fn Tiers.is_final(self, place: Size) -> Bool { place < @starts[1] }
