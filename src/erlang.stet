@@ -153,9 +153,30 @@ inline fn add_circuit(inverse: F64, n: F64, per_erlang: F64) -> F64 {
 
 // The erlangs that are blocked. Some of any load always is, so too little for a float is rounded
 // up. Otherwise a link that only takes overflow would seem unused, and get no circuits.
-pub fn overflow(load: F64, share_blocked: F64) -> F64 {
-  if load > 0.0 { max(load * share_blocked, F64.smallest_normal()) } else { 0.0 }
+pub inline fn overflow(load: F64, share_blocked: F64) -> F64 {
+  (blocked, least) = (load * share_blocked, if load > 0.0 { F64.smallest_normal() } else { 0.0 })
+  if blocked > least { blocked } else { least }
 }
+
+// Returns a load below which these circuits' overflow is so small that adding it to `floor` erlangs
+// or more changes no bit of the sum. Such a load also meets any target.
+//
+// A load of r N on N circuits overflows by at most 0.8 sqrt(N) e^(-N (r - 1 - ln r)), if r <= 1.
+pub fn quiet_load(circuits: Size, floor: F64) -> F64 {
+  if circuits == 0 or floor < 1e-200 { return 0.0 }
+  n = F64(circuits)
+  unnoticed = min(floor, 1e3) * F64.epsilon() / 8.0
+  decay = (0.8 * n.sqrt() / unnoticed).ln() / n
+  n * F64(decays.partition_point(step => step >= decay)) / F64(decay_steps)
+}
+
+// r - 1 - ln r, as r rises in even steps to 1.
+const decay_steps = 256
+
+const decays: List<F64> = List.filled_by(decay_steps, step => {
+  r = F64(step + 1) / F64(decay_steps)
+  r - 1.0 - r.ln()
+})
 
 // A load in erlangs, and the blocking that's acceptable at it.
 pub data Demand { load: F64, target: Target }
@@ -209,9 +230,19 @@ simd fn count_circuits(demands: [Demand], chosen: [Int]) -> [F64; search_lanes] 
   }
 }
 
-pub fn meets(share_blocked: F64, target: Target) -> Bool {
-  share_blocked <= 1.0 / inverse_goal(target)
+pub fn meets(share_blocked: F64, target: Target) -> Bool { share_blocked <= most_blocking(target) }
+
+pub simd fn all_meet(shares_blocked: [F64], target: Target) -> Bool {
+  most = most_blocking(target)
+  var misses: u64 = 0
+  for share in shares_blocked {
+    misses |= if share <= most { 0 } else { 1 }
+  }
+
+  misses == 0
 }
+
+fn most_blocking(target: Target) -> F64 { 1.0 / inverse_goal(target) }
 
 // The least 1/B that meets a target. The slack keeps a rounding error from buying a module where
 // blocking equals the target exactly, as it does for 3 erlangs on one circuit at 0.75.

@@ -79,6 +79,16 @@ test "nor does it for a link that's swamped" {
 
 expect late_start(4400.0, 4500) == 3704
 
+test "a quiet load's overflow changes no bit of the floor, and meets the strictest target" {
+  (circuits, floor) =
+    (each(1, 7, 8, 24, 90, 600, 20_000), each(0.0, 1e-300, 1e-100, 0.01, 1.999, 1e12))
+  load = quiet_load(circuits, floor)
+  expect floor + exhaustive.overflow(circuits, load) == floor
+  expect plain.meets(circuits, load, 1e-9)
+}
+
+expect 400.0 < quiet_load(600, 20.0) < 430.0
+
 fn circuits_for(load: F64, target: Target) -> Size { fewest_circuits([Demand { load, target }])[0] }
 
 test circuits_for {

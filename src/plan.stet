@@ -84,7 +84,7 @@ fn cut_between_families(network: Network, start: Size, end: Size) -> List<Int> {
 }
 
 // A link's own traffic in each hour, plus the overflow of the feeders that have been sized.
-data FedLink { link: Size, loads: List<F64> }
+data FedLink { link: Size, loads: List<F64>, least_traffic: F64 }
 
 // Sizes the links from place `first` on, and returns those that they overflow onto.
 fn size_part(
@@ -94,7 +94,12 @@ fn size_part(
   edit sized: [SizedLink],
 ) -> List<FedLink> {
   room = min(sized.size, batch_size) * network.hours.size
-  var sizer = Sizer { loads: List.filled(room, 0.0), shares: List.filled(room, 0.0) }
+  var sizer = Sizer {
+    loads: List.filled(room, 0.0),
+    hours: List.filled(room, u32(0)),
+    shares: List.filled(room, 0.0),
+  }
+
   for start in 0..sized.size by batch_size {
     end = min(start + batch_size, sized.size)
     for at in 0..end - start {
@@ -114,8 +119,9 @@ fn size_part(
   take sizer.fed
 }
 
-// Sizes a batch of links at a time. `loads` has the hours of each, end to end.
-type Sizer { loads: List<F64>, shares: List<F64>, fed: List<FedLink> = [] }
+// Sizes a batch of links at a time. `loads` has the hours of each, end to end, until the quiet
+// ones are dropped. `hours` then says which are left.
+type Sizer { loads: List<F64>, hours: List<u32>, shares: List<F64>, fed: List<FedLink> = [] }
 
 // Blocking rises with load, so the circuits that do for the busiest hour do for every hour.
 fn Sizer.buy(self, network: Network, numbers: [Size], edit sized: [SizedLink]) {
@@ -137,40 +143,107 @@ fn Sizer.buy(self, network: Network, numbers: [Size], edit sized: [SizedLink]) {
 
 // Works out the links' blocking, and adds what they block to their overflow links' loads.
 fn Sizer.pass_overflow(edit self, network: Network, numbers: [Size], edit sized: [SizedLink]) {
-  hours = network.hours.size
-  spans = List.filled_by(sized.size, at => {
-    Span { circuits: sized[at].equipment.circuits, start: at * hours, end: (at + 1) * hours }
-  })
+  var spans = List<Span>(), fed_positions = List<Size?>(), end: Size = 0
+  for at, number in numbers {
+    position = network.links[number].overflow.map(onto => @feed(network, onto))
+    floor = if position is some(fed) { @fed[fed].least_traffic } else { F64.infinity() }
+    circuits = sized[at].equipment.circuits
+    quiet = min(erlang.quiet_load(circuits, floor), sized[at].load)
+
+    start = end
+    end = drop_quiet_hours(
+      edit @loads,
+      edit @hours,
+      at * network.hours.size,
+      network.hours.size,
+      start,
+      quiet,
+    )
+    spans.push(Span { circuits, start, end })
+    fed_positions.push(position)
+  }
 
   erlang.find_blocking(@loads, spans, edit @shares)
-  for at, number in numbers {
-    link = network.links[number]
-    (loads, shares) = (@loads.chunk(at, hours), @shares.chunk(at, hours))
-    if not shares.all(share => erlang.meets(share, link.target)) {
+  for at, span in spans {
+    (loads, shares) = (@loads[span.start..span.end], @shares[span.start..span.end])
+    hours = @hours[span.start..span.end]
+    if not erlang.all_meet(shares, network.links[numbers[at]].target) {
       panic("a link misses its target")
     }
 
-    sized[at].blocking = shares[sized[at].busiest_hour]
+    sized[at].blocking = shares[hours.partition_point(hour => hour < sized[at].busiest_hour)]
 
-    onto = link.overflow else continue
-    if @fed.last()?.link != onto {
-      @fed.push(FedLink { link: onto, loads: network.traffic(onto) })
-    }
-
-    for hour, edit load in @fed[@fed.size - 1].loads {
-      load += erlang.overflow(loads[hour], shares[hour])
-    }
+    fed = fed_positions[at] else continue
+    add_overflow(edit @fed[fed].loads, hours, loads, shares)
   }
 }
 
-// Returns the hour with the most erlangs, or the first of several that tie.
-pub fn busiest_hour(erlangs: [F64]) -> Size {
-  require erlangs.size > 0
-
-  var busiest: Size = 0
-  for hour, load in erlangs {
-    if load > erlangs[busiest] { busiest = hour }
+// Returns a link's position in `fed`, adding it for its first feeder.
+fn Sizer.feed(edit self, network: Network, link: Size) -> Size {
+  if @fed.last()?.link != link {
+    loads = network.traffic(link)
+    least_traffic = loads.min() else panic("there are hours")
+    @fed.push(FedLink { link, loads, least_traffic })
   }
 
-  busiest
+  @fed.size - 1
+}
+
+// Moves the loads that are at least `quiet`, of the `count` at `from`, back to `to`. Returns where
+// they end. Each is stored before it's tested, so that there's no branch to mispredict.
+fn drop_quiet_hours(
+  edit loads: [F64],
+  edit hours: [u32],
+  from: Size,
+  count: Size,
+  to: Size,
+  quiet: F64,
+) -> Size {
+  require to <= from, from + count <= loads.size, hours.size == loads.size, count <= u32.max_value()
+
+  var end: Int = to
+  for hour in 0..count {
+    invariant 0 <= end <= from + hour
+
+    load = loads[from + hour]
+    (loads[end], hours[end]) = (load, u32(hour))
+    end += Int(load >= quiet)
+  }
+
+  end
+}
+
+fn add_overflow(edit onto: [F64], hours: [u32], loads: [F64], shares: [F64]) {
+  require loads.size == hours.size, shares.size == hours.size
+
+  for at, hour in hours { onto[hour] += erlang.overflow(loads[at], shares[at]) }
+}
+
+// Returns the hour with the most erlangs, or the first of several that tie.
+pub simd fn busiest_hour(erlangs: [F64]) -> Size {
+  require erlangs.size > 0
+
+  var peaks = [erlangs[0]; 8], hour = 0
+  while hour + 8 <= erlangs.size {
+    for k in 0..8 {
+      peaks[k] = if erlangs[hour + k] > peaks[k] { erlangs[hour + k] } else { peaks[k] }
+    }
+
+    hour += 8
+  }
+
+  var peak = erlangs[0]
+  for k in 0..8 {
+    peak = if peaks[k] > peak { peaks[k] } else { peak }
+  }
+
+  for load in erlangs[hour..] {
+    peak = if load > peak { load } else { peak }
+  }
+
+  for busiest, load in erlangs {
+    if load == peak { return busiest }
+  }
+
+  panic("some hour has the peak")
 }
