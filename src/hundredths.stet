@@ -1,6 +1,7 @@
 // Reads a row's traffic with a cell in each SIMD lane, if it's written in the usual way: up to
 // three digits and up to two decimal places, with no spaces or quotes, and no more than 655.35.
 import masks
+import cpu/simd512
 
 const block_bytes = 64
 const lanes = 8
@@ -81,6 +82,7 @@ simd fn find_words(text: [u8], start: Size, cell_count: Size, edit words: [u64])
 simd fn convert(words: [u64], edit values: [u16]) -> Bool {
   require words.size <= values.size
 
+  simd512.enable()
   var faults: u64 = 0
   for at, word in words {
     value = cell_value(word)

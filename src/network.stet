@@ -73,6 +73,17 @@ pub fn Network.copy_traffic(self, link: Size, edit erlangs: [F64]) {
   @own_traffic.copy_to(@links[link].traffic, edit erlangs)
 }
 
+// Starts fetching these links from memory. They're usually scattered, and waiting for each in turn
+// would take longer than the arithmetic.
+pub fn Network.prefetch_links(self, numbers: [Size]) {
+  for link in numbers {
+    @links.prefetch(link)
+    @links.prefetch(link + 1)
+  }
+}
+
+pub fn Network.prefetch_traffic(self, link: Size) { @own_traffic.prefetch(@links[link].traffic) }
+
 pub fn Network.traffic(self, link: Size) -> List<F64> {
   var erlangs = List.filled(@hours.size, 0.0)
   @copy_traffic(link, edit erlangs)

@@ -101,7 +101,15 @@ fn follow(network: Network, plan: Plan, edit outages: [Outage], is_exact: Bool) 
   hour_count = network.hours.size
   var hours = Screen.new(hour_count), loads = List.filled(screen.padded(hour_count), 0.0)
   var waves = List<Wave>(), surges = List<Surge>()
+  lost_links = outages.map(outage => outage.lost_link)
+  network.prefetch_links(lost_links)
+  for link in lost_links {
+    network.tiers.places.prefetch(link)
+    network.hops_to_final.prefetch(link)
+  }
+
   for at, edit outage in outages {
+    if lost_links.get(at + 2) is some(soon) { network.prefetch_traffic(soon) }
     (start, hops) = (surges.size, network.hops_to_final[outage.lost_link])
     plan.copy_loads(network, outage.lost_link, edit loads[..hour_count])
     if 0 < hops <= max_screened_hops {

@@ -102,6 +102,13 @@ fn size_part(
 
   for start in 0..sized.size by batch_size {
     end = min(start + batch_size, sized.size)
+    numbers = network.tiers.links[first + start..first + end]
+    network.prefetch_links(numbers)
+    for link in numbers {
+      network.prefetch_traffic(link)
+      if network.links[link].overflow is some(onto) { network.prefetch_traffic(onto) }
+    }
+
     for at in 0..end - start {
       copy_loads(
         network,
@@ -111,7 +118,6 @@ fn size_part(
       )
     }
 
-    numbers = network.tiers.links[first + start..first + end]
     sizer.buy(network, numbers, edit sized[start..end])
     sizer.pass_overflow(network, numbers, edit sized[start..end])
   }

@@ -9,6 +9,7 @@
 //     B <= 0.8 / sqrt(N) * e^(-N (d^2/2 + d^3/3 + ...))
 //     The overflow A B rises ever faster with A, at a slope of B (1 + N - A + A B), which is below 1.
 import masks
+import cpu/simd512
 import ./network { Network }
 import ./plan { Plan }
 
@@ -137,6 +138,7 @@ data Hop { number: u32, circuits: F32, worst_blocking: F32, target: F32 }
 
 // Moves the bounds past a link, and picks the hours in which it may be worst hit.
 simd fn pass(edit rows: [Bounds], loads: [F32], hop: Hop) {
+  simd512.enable()
   (circuits, target, number) = (hop.circuits, hop.target, hop.number)
   per_circuit = round_up / circuits
   blocking_when_full = 0.8 / circuits.sqrt()

@@ -1,5 +1,8 @@
 // Keeps links' hourly traffic. Most is in hundredths of an erlang that fit in 16 bits, and such a
 // link takes a quarter of the memory. Either way, it reads back exactly.
+import cpu/simd512
+
+const cache_line_bytes = 64
 
 pub type Traffic { pub readonly hour_count: Size, pages: List<Page> }
 
@@ -59,9 +62,23 @@ pub fn Traffic.copy_to(self, at: Location, edit erlangs: [F64]) {
   }
 }
 
+// Starts fetching a link's hours from memory. The processor follows a long run by itself.
+pub fn Traffic.prefetch(self, at: Location) {
+  page = @pages[at.page]
+  start = at.row * @hour_count
+  end = start + min(@hour_count, 256)
+  if at.is_packed {
+    for hour in start..end by cache_line_bytes / 2 { page.hundredths.prefetch(hour) }
+    page.hundredths.prefetch(end - 1)
+  } else {
+    for hour in start..end by cache_line_bytes / 8 { page.erlangs.prefetch(hour) }
+  }
+}
+
 simd fn unpack(hundredths: [u16], edit erlangs: [F64]) {
   require erlangs.size == hundredths.size
 
+  simd512.enable()
   for hour, count in hundredths { erlangs[hour] = to_erlangs(count) }
 }
 
