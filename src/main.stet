@@ -71,7 +71,7 @@ fn print(sized: Report) -> u8 {
 fn run(options: Options) -> u8 {
   network = read_network(options.file?.path(), options.target)
   sized = plan.dimension(network)
-  outages = outage.worst_first(network, sized)
+  outages = outage.each_link(network, sized)
   print(Report.new(network, sized, outages))
 }
 

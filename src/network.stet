@@ -76,10 +76,7 @@ pub fn Network.copy_traffic(self, link: Size, edit erlangs: [F64]) {
 // Starts fetching these links from memory. They're usually scattered, and waiting for each in turn
 // would take longer than the arithmetic.
 pub fn Network.prefetch_links(self, numbers: [Size]) {
-  for link in numbers {
-    @links.prefetch(link)
-    @links.prefetch(link + 1)
-  }
+  for link in numbers { @links.prefetch(link) }
 }
 
 pub fn Network.prefetch_traffic(self, link: Size) { @own_traffic.prefetch(@links[link].traffic) }

@@ -4,16 +4,17 @@
 // is followed down that route as a surge, and each link passes on the part that it can't carry.
 //
 // Only the hours that a screen picks are followed, so a total may be a little short. Wherever that
-// could show in the report, the outage is followed again, in every hour that loses anything.
+// could show in the report, the outage is followed again in more hours, and if need be in all.
 import math
 import parallel
 import ./erlang { Span }
 import ./network { Network }
 import ./plan { Plan }
-import ./screen { Screen }
+import ./screen { Precision, Screen }
 
-// How many outages a thread follows side by side.
+// How many outages a thread follows side by side, unless they'd have too many hours in all.
 const batch_size = 256
+const max_batch_hours = 65_536
 
 // Bounds loosen with each hop, so on a long route they'd go on long after the surge had died away.
 const max_screened_hops = 8
@@ -34,24 +35,77 @@ pub data Outage {
 // A link that misses its target, with its blocking in its worst hour.
 pub data Overload { link: Size, blocking: F64 }
 
-// Returns an outage for each link, with the greatest loss first. Ties are in the network's order.
-pub fn worst_first(network: Network, plan: Plan) -> List<Outage> {
-  // In this order, the surges in a batch meet the same few links, so no lane waits for another.
-  var outages = parallel.map(network.tiers.links, lost_link => Outage { lost_link })
-  outages.parallel_chunks(batch_size, (_, edit batch) => {
-    follow(network, plan, edit batch, is_exact: false)
-    unclear = List.filled_by(batch.size, at => at).filter(at => not batch[at].is_clear())
-    make_exact(network, plan, edit batch, unclear)
-  })
-
-  sort(edit outages)
-  make_exact(network, plan, edit outages, close_calls(outages))
-  sort(edit outages)
-  outages
+// Has an outage for each place in the network's tiers.
+pub data Outages {
+  by_place: List<Outage>,
+  worst_first: List<Size>,  // The places, by their losses. Ties are in the network's order.
 }
 
-fn sort(edit outages: [Outage]) {
-  outages.sort_by(outage => (-outage.total_lost, outage.lost_link))
+pub fn each_link(network: Network, plan: Plan) -> Outages {
+  // In this order, the surges in a batch meet the same few links, so no lane waits for another.
+  var by_place = parallel.map(network.tiers.links, lost_link => Outage { lost_link })
+  work_out(network, plan, edit by_place, :rough)
+
+  var ranks = parallel.map(network.tiers.places, place => Rank.of(by_place, place))
+  parallel.sort_by_int(edit ranks, rank => -Int(rank.least.bits()))
+  for precision in [Precision.fine, Precision.exact] {
+    runs = close_calls(ranks)
+    places = runs.flat_map(((start, end)) => {
+      ranks[start..end].filter(rank => rank.least < rank.most).map(rank => rank.place)
+    })
+
+    redo(network, plan, edit by_place, places, precision)
+    for (start, end) in runs {
+      for edit rank in ranks[start..end] { rank = Rank.of(by_place, rank.place) }
+      ranks[start..end].sort_by(rank => (-rank.least, by_place[rank.place].lost_link))
+    }
+  }
+
+  Outages { by_place, worst_first: ranks.map(rank => rank.place) }
+}
+
+// The range that an outage's total loss is known to be in.
+data Rank { place: Size, least: F64, most: F64 }
+
+fn Rank.of(outages: [Outage], place: Size) -> Rank {
+  Rank { place, least: outages[place].total_lost, most: outages[place].most_lost() }
+}
+
+// Returns the start and end of each run of these sorted ranks whose order is in doubt.
+fn close_calls(ranks: [Rank]) -> List<(Int, Int)> {
+  var runs = List<(Int, Int)>(), end: Int = ranks.size, most = 0.0, is_exact = true
+  for at, rank in reverse ranks {
+    (most, is_exact) = (max(most, rank.most), is_exact & (rank.least == rank.most))
+    if at > 0 and most >= ranks[at - 1].least { continue }
+    if end - at > 1 and not is_exact { runs.push((at, end)) }
+    (end, is_exact) = (at, true)
+  }
+
+  runs
+}
+
+// Fills in blank outages, with at least this precision, and enough that their figures are clear.
+fn work_out(network: Network, plan: Plan, edit outages: [Outage], precision: Precision) {
+  size = min(batch_size, max_batch_hours.ceil_div(network.hours.size))
+  outages.parallel_chunks(size, (_, edit batch) => {
+    follow(network, plan, edit batch, precision)
+    unclear = List<Size>.filled_by(batch.size, at => at).filter(at => not batch[at].is_clear())
+    redo(network, plan, edit batch, unclear, if precision is :rough { :fine } else { :exact })
+  })
+}
+
+fn redo(
+  network: Network,
+  plan: Plan,
+  edit outages: [Outage],
+  take positions: List<Size>,
+  precision: Precision,
+) {
+  if positions.is_empty() { return }
+  positions.sort_by_int(at => at)
+  var redone = positions.map(at => Outage { lost_link: outages[at].lost_link })
+  work_out(network, plan, edit redone, precision)
+  for i, at in positions { outages[at] = redone[i] }
 }
 
 // Whether the hours that weren't followed could change none of the outage's own figures.
@@ -61,33 +115,7 @@ fn Outage.is_clear(self) -> Bool {
       and (100.0 * @total_lost * (1.0 - 1e-15)).round() == (100.0 * @most_lost()).round())
 }
 
-// The most that the total could be with every hour followed, allowing for its rounding.
-fn Outage.most_lost(self) -> F64 {
-  if @shortfall == 0.0 { @total_lost } else { (@total_lost + @shortfall) * (1.0 + 1e-10) }
-}
-
-// Returns the positions of the sorted outages that have to be made exact to be sure of the order.
-fn close_calls(outages: [Outage]) -> List<Int> {
-  var positions = List<Int>(), most_below = -1.0
-  for at, outage in reverse outages {
-    most = outage.most_lost()
-    may_move = most_below >= outage.total_lost or (at > 0 and most >= outages[at - 1].total_lost)
-    if may_move and outage.shortfall > 0.0 { positions.push(at) }
-    most_below = max(most_below, most)
-  }
-
-  positions
-}
-
-fn make_exact(network: Network, plan: Plan, edit outages: [Outage], take positions: List<Int>) {
-  positions.sort_by_int(at => network.tiers.places[outages[at].lost_link])
-  var exact = positions.map(at => Outage { lost_link: outages[at].lost_link })
-  exact.parallel_chunks(
-    batch_size,
-    (_, edit batch) => follow(network, plan, edit batch, is_exact: true),
-  )
-  for i, at in positions { outages[at] = exact[i] }
-}
+fn Outage.most_lost(self) -> F64 { @total_lost + @shortfall }
 
 // An outage's surges, from `start` up to `end` in a list of them, on their way to `link`.
 data Wave { outage: Size, link: Size, start: Size, end: Size }
@@ -97,7 +125,7 @@ data Wave { outage: Size, link: Size, start: Size, end: Size }
 data Surge { hour: Size, erlangs: F64, hops: Size }
 
 // Fills in a batch of blank outages, by moving all their surges a hop at a time.
-fn follow(network: Network, plan: Plan, edit outages: [Outage], is_exact: Bool) {
+fn follow(network: Network, plan: Plan, edit outages: [Outage], precision: Precision) {
   hour_count = network.hours.size
   var hours = Screen.new(hour_count), loads = List.filled(screen.padded(hour_count), 0.0)
   var waves = List<Wave>(), surges = List<Surge>()
@@ -113,7 +141,7 @@ fn follow(network: Network, plan: Plan, edit outages: [Outage], is_exact: Bool) 
     (start, hops) = (surges.size, network.hops_to_final[outage.lost_link])
     plan.copy_loads(network, outage.lost_link, edit loads[..hour_count])
     if 0 < hops <= max_screened_hops {
-      outage.shortfall = hours.pick(network, plan, outage.lost_link, loads, is_exact)
+      outage.shortfall = hours.pick(network, plan, outage.lost_link, loads, precision)
       for pick in hours.picks {
         surges.push(Surge { hour: pick.hour, erlangs: loads[pick.hour], hops: pick.hops })
       }
@@ -242,6 +270,9 @@ fn Outage.lose(edit self, surges: [Surge], edit hourly: [F64]) {
 
   @total_lost = math.sum(hourly)
   for surge in surges { hourly[surge.hour] = 0.0 }
+
+  // However small the other hours are, they could tip the sum's rounding.
+  if @shortfall > 0.0 { @shortfall += @total_lost * F64(hourly.size) * F64.epsilon() }
 }
 
 fn Outage.add_overload(edit self, overload: Overload) {

@@ -4,7 +4,7 @@ import ./samples
 
 fn outages_of(rows: [Str]) -> List<Outage> {
   network = samples.of_rows(rows)
-  worst_first(network, dimension(network)).sorted_by(outage => outage.lost_link)
+  each_link(network, dimension(network)).by_place.sorted_by(outage => outage.lost_link)
 }
 
 test "losing a final link loses all that it carried, and troubles no other link" {
@@ -72,11 +72,11 @@ fn expect_plain_outage(network: Network, usual: plain.Settled, outage: Outage) {
 }
 
 fn expect_plain_outages(network: Network) {
-  outages = worst_first(network, dimension(network)).sorted_by(outage => outage.lost_link)
+  outages = each_link(network, dimension(network)).by_place.sorted_by(outage => outage.lost_link)
   expect outages.map(outage => Int(outage.lost_link)) == List.filled_by(network.links.size, i => i)
   usual = plain.dimension(network)
   var exact = outages.map(outage => Outage { lost_link: outage.lost_link })
-  follow(network, dimension(network), edit exact, is_exact: true)
+  follow(network, dimension(network), edit exact, :exact)
   for at, outage in outages {
     expect_plain_outage(network, usual, exact[at])
 
@@ -104,13 +104,17 @@ test "a total isn't clear if its shortfall is large, or could change how it's ro
   expect not losing(0.0, 1e-200).is_clear()
 }
 
-test "totals that could overtake or be overtaken are close calls, unless they're exact" {
-  outages = [
-    losing(9.0, 0.5),
-    losing(5.0, 0.1),
-    losing(4.8, 0.0),
-    losing(4.5, 0.5),
-    losing(1.0, 1.0),
+test "totals that could overtake or be overtaken are close calls, unless all are exact" {
+  ranges = [
+    (9.0, 9.5),
+    (5.0, 5.1),
+    (4.8, 4.8),
+    (4.5, 5.0),
+    (3.0, 3.0),
+    (3.0, 3.0),
+    (1.0, 2.0),
+    (1.0, 1.0),
   ]
-  expect close_calls(outages) == [3, 1]
+  expect close_calls(ranges.map(((least, most)) => Rank { place: 0, least, most }))
+    == [(6, 8), (1, 4)]
 }

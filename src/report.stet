@@ -4,7 +4,7 @@ import unicode
 import ./columns { Cells, Ruler, Writer, to_units }
 import ./erlang { Target }
 import ./network { Network }
-import ./outage { Outage }
+import ./outage { Outages }
 import ./plan { Plan, busiest_hour }
 
 const rows_per_piece = 1024
@@ -34,13 +34,13 @@ pub data Rows { of: Table, widths: List<Int>, start: Size, end: Size }
 pub type Report {
   network: read Network,
   plan: read Plan,
-  outages: [Outage],
+  outages: read Outages,
   percent_places: Size,
   has_plain_names: Bool,
   has_plain_hours: Bool,
 }
 
-pub fn Report.new(network: Network, plan: Plan, outages: [Outage]) -> Report {
+pub fn Report.new(network: Network, plan: Plan, outages: Outages) -> Report {
   // With fewer places than a target has, blocking that meets it could be rounded to above it.
   percent_places = parallel.reduce(
     network.links,
@@ -120,7 +120,7 @@ fn Report.add_rows<C: Cells>(self, of: Table, start: Size, end: Size, edit cells
   if start == 0 { add_headings(of, edit cells) }
   match of {
     :sizes => for number in start..end { @add_size(number, edit cells) }
-    :losses => for outage in @outages[start..end] { @add_loss(outage, edit cells) }
+    :losses => for place in @outages.worst_first[start..end] { @add_loss(place, edit cells) }
   }
 }
 
@@ -157,8 +157,8 @@ fn Report.add_size<C: Cells>(self, number: Size, edit cells: C) {
   cells.end_row()
 }
 
-fn Report.add_loss<C: Cells>(self, outage: Outage, edit cells: C) {
-  place = @network.tiers.places[outage.lost_link]
+fn Report.add_loss<C: Cells>(self, place: Size, edit cells: C) {
+  outage = @outages.by_place[place]
   is_approximate = not @network.tiers.is_final(place) or @network.tiers.has_feeders(place)
 
   @add_name(outage.lost_link, edit cells)

@@ -1,11 +1,11 @@
 import ./exhaustive
-import ./outage { worst_first }
+import ./outage { each_link }
 import ./plan { dimension }
 import ./samples
 
 fn text(network: Network) -> Text {
   plan = dimension(network)
-  outages = worst_first(network, plan)
+  outages = each_link(network, plan)
   report = Report.new(network, plan, outages)
   report.pieces().flat_map(piece => report.bytes(piece)).into_text() else panic("it's UTF-8")
 }
@@ -75,4 +75,16 @@ test "and one with names that aren't plain" {
   expect_exhaustive_report(samples.of_rows([
     "東京,\"a\nb\",1,5,0.5,9,0", "\"a\nb\",,1,5,0.123456,0.5,0",
   ]))
+}
+
+test "losses that tie but for an hour that's screened out are still in order" {
+  network = samples.of_rows([
+    "a,hub,1,1,0.000001,20,1",
+    "b,hub,1,1,0.000001,20,3",
+    "c,hub,1,1,0.000001,20,2",
+    "d,hub,1,1,0.000001,20,3",
+    "hub,,1,1,,100,{each(0, 45, 55, 62)}",
+  ])
+
+  expect_exhaustive_report(network)
 }

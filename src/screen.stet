@@ -32,8 +32,15 @@ const least_factor: F32 = 1e-18
 const underflow_level: F32 = -940.0  // Below this, the recurrence's own figures may underflow.
 const no_loss_level: F32 = -2000.0
 
+// A surge whose bound is below this share of a load may well turn out to be absorbed.
+const barely_felt: F32 = 4e-15
+
 // An hour's loss is left out if its bound is this many levels below the worst hour's.
-const levels_kept: F32 = 20.0
+pub table Precision | levels: F32 {
+  rough             | 18.0
+  fine              | 36.0
+  exact             | 2000.0
+}
 
 // An hour whose surge has to be followed through this many links.
 pub data Pick { hour: Size, hops: Size }
@@ -49,6 +56,7 @@ type Bounds {
   least: Row = [0.0; lanes],
   most: Row = [0.0; lanes],
   levels_over: Row = [0.0; lanes],  // How far `most` was raised, to keep it from underflowing.
+  felt_margin: Row = [0.0; lanes],  // Above 0 if the link very likely felt the surge.
   risky_load: Row = [0.0; lanes],   // The link's greatest load if that may miss its target, or 0.
   hops: [u32; lanes] = [0; lanes],
 }
@@ -64,7 +72,7 @@ pub fn Screen.new(hour_count: Size) -> Screen {
 pub fn padded(hour_count: Size) -> Size { hour_count.round_up(lanes) }
 
 // Picks every hour that may be the worst for a link that misses its target, and those that lose
-// the most, or all that lose anything if `is_exact`. Returns the most that the others lose in all.
+// the most. Returns the most that the others lose in all, which is 0 if the precision is exact.
 // `loads` are the lost link's, padded. It has to have an overflow link.
 pub fn Screen.pick(
   edit self,
@@ -72,7 +80,7 @@ pub fn Screen.pick(
   plan: Plan,
   lost_link: Size,
   loads: [F64],
-  is_exact: Bool,
+  precision: Precision,
 ) -> F64 {
   lost = plan.links[network.tiers.places[lost_link]]
   start(edit @rows, loads, F32(1.0 - lost.blocking), F32(lost.load))
@@ -102,7 +110,7 @@ pub fn Screen.pick(
     pass(edit @rows, gauge.loads, hop)
   }
 
-  left_out = pick_losses(edit @rows, hops, if is_exact { -no_loss_level } else { levels_kept })
+  left_out = pick_losses(edit @rows, hops, precision.levels)
   list_picks(@rows, edit @picks)
   left_out
 }
@@ -151,6 +159,7 @@ simd fn pass(edit rows: [Bounds], loads: [F32], hop: Hop) {
     usual = loads[at * lanes..at * lanes + lanes]
     for k in 0..lanes {
       is_felt = row.most[k] > usual[k] * absorbed
+      row.felt_margin[k] = usual[k].mul_add(-barely_felt, row.most[k])
       load = usual[k] + row.most[k]
       spare = greater(load.mul_add(-per_circuit, 1.0), 0.0)
       level = levels_per_decay * decay(spare)
@@ -180,11 +189,13 @@ simd fn pass(edit rows: [Bounds], loads: [F32], hop: Hop) {
 }
 
 // Picks the hours whose bounds are within `levels` of the greatest, and bounds the sum of the rest.
+// An hour that may lose nothing after all doesn't count as the greatest.
 simd fn pick_losses(edit rows: [Bounds], hops: u32, levels: F32) -> F64 {
   var highest: Row = [no_loss_level; lanes]
   for row in rows {
     for k in 0..lanes {
-      highest[k] = greater(loss_level(row.most[k], row.levels_over[k]), highest[k])
+      level = loss_level(row.most[k], row.levels_over[k])
+      highest[k] = if row.felt_margin[k] > 0.0 { greater(level, highest[k]) } else { highest[k] }
     }
   }
 
@@ -195,7 +206,7 @@ simd fn pick_losses(edit rows: [Bounds], hops: u32, levels: F32) -> F64 {
     for k in 0..lanes {
       level = loss_level(row.most[k], row.levels_over[k])
       row.hops[k] = if level > cutoff { hops } else { row.hops[k] }
-      share_of_top = power_above(greater(level - top, least_level))
+      share_of_top = power_above(greater(lesser(level - top, 0.0), least_level))
       left_out[k] += if (row.hops[k] != hops) & (level > no_loss_level) {
         share_of_top
       } else {
