@@ -6,6 +6,11 @@ pub fn Names.new() -> Names { Names { text: "", bounds: [0] } }
 pub fn Names.count(self) -> Size { @bounds.size - 1 }
 pub fn Names.get(self, number: Size) -> Str { @text[@bounds[number]..@bounds[number + 1]] }
 
+// Starts fetching these names from memory.
+pub fn Names.prefetch(self, numbers: [Size]) {
+  for number in numbers { @text.bytes.prefetch(@bounds[number]) }
+}
+
 pub fn Names.push(edit self, name: Str) {
   @text.add(name)
   @bounds.push(@text.size)

@@ -44,7 +44,7 @@ fn copy_loads(network: Network, settled_loads: [List<F64>], place: Size, edit lo
 pub fn dimension(network: Network) -> Plan {
   starts = network.tiers.starts
   var links = parallel.filled_by(network.links.size, _ => SizedLink {})
-  var settled_loads = List.filled(starts[max(starts.size - 2, 0)], List<F64>())
+  var settled_loads = List.filled(network.tiers.feeder_starts.size - 1, List<F64>())
   for tier in reverse 0..starts.size - 1 {
     bounds = cut_between_families(network, starts[tier], starts[tier + 1])
     parts = parallel.map_parts(edit links, bounds, (part, edit sized) => {

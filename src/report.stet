@@ -119,9 +119,30 @@ fn Report.table_pieces(self, of: Table) -> List<Piece> {
 fn Report.add_rows<C: Cells>(self, of: Table, start: Size, end: Size, edit cells: C) {
   if start == 0 { add_headings(of, edit cells) }
   match of {
-    :sizes => for number in start..end { @add_size(number, edit cells) }
-    :losses => for place in @outages.worst_first[start..end] { @add_loss(place, edit cells) }
+    :sizes => {
+      @prefetch_sizes(start, end)
+      for number in start..end { @add_size(number, edit cells) }
+    }
+    :losses => {
+      places = @outages.worst_first[start..end]
+      @prefetch_losses(places)
+      for place in places { @add_loss(place, edit cells) }
+    }
   }
+}
+
+// A row's facts are scattered in memory, so those of many rows are fetched at once.
+fn Report.prefetch_sizes(self, start: Size, end: Size) {
+  for place in @network.tiers.places[start..end] { @plan.links.prefetch(place) }
+
+  @network.names.prefetch(@network.links[start..end].filter_map(link => link.overflow))
+}
+
+fn Report.prefetch_losses(self, places: [Size]) {
+  for place in places { @outages.by_place.prefetch(place) }
+
+  @network.names.prefetch(places.map(place => @outages.by_place[place].lost_link))
+  @network.names.prefetch(places.filter_map(place => @outages.by_place[place].worst_hit?.link))
 }
 
 fn add_headings<C: Cells>(of: Table, edit cells: C) {

@@ -7,7 +7,8 @@ pub type Tiers {
   pub readonly links: List<Size>,
   pub readonly places: List<Size>,  // Each link's.
   pub readonly starts: List<Size>,  // Where each tier starts, and then where the last one ends.
-  pub readonly feeder_starts: List<Size>,  // Likewise, for each place's feeders.
+  // Likewise, for the feeders of each place before the last tier.
+  pub readonly feeder_starts: List<Size>,
 }
 
 // `routes[link]` is the link that it overflows onto. They mustn't loop.
@@ -21,10 +22,10 @@ pub fn Tiers.new(routes: [Size?]) -> Tiers {
 
   var links = List<Size>(), feeder_starts = List<Size>(), starts: List<Size> = [0]
   links.reserve_exact(end)
-  feeder_starts.reserve_exact(end + 1)
   add_chain(edit links, first_feeder[end], next_feeder)
   for place in 0..end {
     if place == starts[starts.size - 1] { starts.push(links.size) }
+    if starts[starts.size - 1] == end { break }
     feeder_starts.push(links.size)
     add_chain(edit links, first_feeder[links[place]], next_feeder)
   }
@@ -45,7 +46,7 @@ fn add_chain(edit links: List<Size>, first: Size, next: [Size]) {
 }
 
 pub fn Tiers.has_feeders(self, place: Size) -> Bool {
-  @feeder_starts[place] < @feeder_starts[place + 1]
+  place + 1 < @feeder_starts.size and @feeder_starts[place] < @feeder_starts[place + 1]
 }
 
 pub fn Tiers.is_final(self, place: Size) -> Bool { place < @starts[1] }
