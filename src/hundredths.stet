@@ -1,5 +1,5 @@
 // Reads a row's traffic with a cell in each SIMD lane, if it's written in the usual way: up to
-// three digits and up to two decimal places, with no spaces or quotes, and no more than 655.35.
+// four digits and up to two decimal places, with no spaces or quotes.
 import masks
 import cpu/simd512
 
@@ -16,12 +16,12 @@ const point: u64 = 0x1e  // A decimal point, where a digit is its own value.
 pub type Scanner {
   cell_count: Size,
   words: List<u64>,  // The 8 bytes that each cell ends with, with its last byte lowest.
-  values: List<u16>,
+  values: List<u32>,
 }
 
 pub fn Scanner.new(cell_count: Size) -> Scanner {
   room = cell_count + block_bytes + lanes
-  Scanner { cell_count, words: List.filled(room, u64(0)), values: List.filled(room, u16(0)) }
+  Scanner { cell_count, words: List.filled(room, u64(0)), values: List.filled(room, u32(0)) }
 }
 
 // Reads the cells from `start` to the end of the text. Returns false if any is unusual, if there
@@ -34,7 +34,7 @@ pub fn Scanner.scan(edit self, text: [u8], start: Size) -> Bool {
 }
 
 // The cells of the last scan that returned true, in hundredths.
-pub fn Scanner.cells(self) -> [u16] { @values[..@cell_count] }
+pub fn Scanner.cells(self) -> [u32] { @values[..@cell_count] }
 
 simd fn find_words(text: [u8], start: Size, cell_count: Size, edit words: [u64]) -> Bool {
   require start >= 8, text.size >= block_bytes
@@ -79,7 +79,7 @@ simd fn find_words(text: [u8], start: Size, cell_count: Size, edit words: [u64])
   true
 }
 
-simd fn convert(words: [u64], edit values: [u16]) -> Bool {
+simd fn convert(words: [u64], edit values: [u32]) -> Bool {
   require words.size <= values.size
 
   simd512.enable()
@@ -87,13 +87,13 @@ simd fn convert(words: [u64], edit values: [u16]) -> Bool {
   for at, word in words {
     value = cell_value(word)
     faults |= value
-    values[at] = u16.wrap(value)
+    values[at] = u32.wrap(value)
   }
 
-  faults <= 0xffff
+  faults <= 0xffff_ffff
 }
 
-// Returns the hundredths in the cell that a word ends with, or more than 16 bits if it's unusual.
+// Returns the hundredths in the cell that a word ends with, or more than 32 bits if it's unusual.
 inline fn cell_value(word: u64) -> u64 {
   // `limit` is the lowest bit of the comma before the cell, or 0 if the word has none.
   zero_at_comma = word ^ (each_byte * 0x2c)
@@ -109,9 +109,12 @@ inline fn cell_value(word: u64) -> u64 {
   digits = if has_two_places { cell ^ (point << 16) } else { digits }
   digits_limit = if has_two_places { limit } else { digits_limit }
 
-  pairs = (digits +% (digits >> 8) * 10) & 0xff_00ff_00ff
-  value = (pairs & 0xff) + ((pairs >> 16) & 0xff) * 10 + (pairs >> 32) * 1000
+  pairs = (digits +% (digits >> 8) * 10) & 0xff_00ff_00ff_00ff
+  value = (pairs & 0xff)
+    + ((pairs >> 16) & 0xff) * 10
+    + ((pairs >> 32) & 0xff) * 1000
+    + (pairs >> 48) * 100_000
   not_digits = ((digits +% each_byte * 0x76) | digits) & (each_byte * 0x80)
-  has_one_to_three_digits = (digits_limit & 0x01_0101_0000_0000) != 0
-  if has_one_to_three_digits & (not_digits == 0) { value } else { 1 << 16 }
+  has_one_to_four_digits = (digits_limit & 0x0101_0101_0000_0000) != 0
+  if has_one_to_four_digits & (not_digits == 0) { value } else { 1 << 32 }
 }

@@ -23,21 +23,32 @@ pub fn Traffic.add(edit self, erlangs: [F64]) -> Location {
   require erlangs.size == @hour_count
 
   hundredths = erlangs.filter_map(load => to_hundredths(load))
-  if hundredths.size == erlangs.size { return @add_hundredths(hundredths) }
+  if hundredths.size == erlangs.size { @add_packed(hundredths) } else { @add_floats(erlangs) }
+}
 
+pub simd fn Traffic.add_hundredths(edit self, hundredths: [u32]) -> Location {
+  require hundredths.size == @hour_count
+
+  var bits: u32 = 0
+  for count in hundredths { bits |= count }
+  if bits <= u16.max_value() { return @add_packed(hundredths) }
+  @add_floats(hundredths.map(count => F64(count) / 100.0))
+}
+
+// The callers have checked that each fits in 16 bits.
+inline fn Traffic.add_packed(edit self, hundredths: [u32]) -> Location {
+  page = @pages.size - 1
+  edit packed = @pages[page].hundredths
+  row = packed.size / @hour_count
+  for count in hundredths { packed.push(u16.wrap(count)) }
+  Location { page: u32(page), row: u32(row), is_packed: true }
+}
+
+fn Traffic.add_floats(edit self, erlangs: [F64]) -> Location {
   page = @pages.size - 1
   row = @pages[page].erlangs.size / @hour_count
   @pages[page].erlangs.extend(erlangs)
   Location { page: u32(page), row: u32(row), is_packed: false }
-}
-
-pub fn Traffic.add_hundredths(edit self, hundredths: [u16]) -> Location {
-  require hundredths.size == @hour_count
-
-  page = @pages.size - 1
-  row = @pages[page].hundredths.size / @hour_count
-  @pages[page].hundredths.extend(hundredths)
-  Location { page: u32(page), row: u32(row), is_packed: true }
 }
 
 // Returns how many pages now come before the later ones, which their locations have to allow for.
@@ -87,7 +98,7 @@ inline fn to_erlangs(hundredths: u16) -> F64 {
   F64(hundredths).mul_add(0.01, F64(hundredths) * -2.0816681711721684e-19)
 }
 
-fn to_hundredths(erlangs: F64) -> u16? {
+fn to_hundredths(erlangs: F64) -> u32? {
   hundredths = try u16.of(try (100.0 * erlangs + 0.5).to_int())
-  if to_erlangs(hundredths) == erlangs { hundredths } else { none }
+  if to_erlangs(hundredths) == erlangs { u32(hundredths) } else { none }
 }

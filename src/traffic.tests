@@ -1,7 +1,7 @@
 test "every packed value reads back as the float that its decimal does" {
   for count in 0..=65_535 {
     erlangs = F64(count) / 100.0
-    expect to_erlangs(u16(count)).bits() == erlangs.bits() and to_hundredths(erlangs) == u16(count)
+    expect to_erlangs(u16(count)).bits() == erlangs.bits() and to_hundredths(erlangs) == u32(count)
   }
 }
 
