@@ -1,6 +1,7 @@
 import cli
 import cores
 import io
+import parallel
 import system
 import ./equipment { TooCostly }
 import ./erlang { Target }
@@ -71,8 +72,11 @@ fn print(sized: Report) -> u8 {
 fn run(options: Options) -> u8 {
   network = read_network(options.file?.path(), options.target)
   sized = plan.dimension(network)
-  outages = outage.each_link(network, sized)
-  print(Report.new(network, sized, outages))
+
+  // The total has to be added up in order, on one core, so the others get on with the outages.
+  (offered, outages) =
+    parallel.both_complete(() => network.total_traffic(), () => outage.each_link(network, sized))
+  print(Report.new(network, offered, sized, outages))
 }
 
 fn stop(exit: Exit, message: Str) -> u8 {

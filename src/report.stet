@@ -33,6 +33,7 @@ pub data Rows { of: Table, widths: List<Int>, start: Size, end: Size }
 
 pub type Report {
   network: read Network,
+  offered: List<F64>,  // The network's total traffic in each hour.
   plan: read Plan,
   outages: read Outages,
   percent_places: Size,
@@ -40,7 +41,12 @@ pub type Report {
   has_plain_hours: Bool,
 }
 
-pub fn Report.new(network: Network, plan: Plan, outages: Outages) -> Report {
+pub fn Report.new(
+  network: Network,
+  take offered: List<F64>,
+  plan: Plan,
+  outages: Outages,
+) -> Report {
   // With fewer places than a target has, blocking that meets it could be rounded to above it.
   percent_places = parallel.reduce(
     network.links,
@@ -51,6 +57,7 @@ pub fn Report.new(network: Network, plan: Plan, outages: Outages) -> Report {
 
   Report {
     network,
+    offered,
     plan,
     outages,
     percent_places,
@@ -60,15 +67,10 @@ pub fn Report.new(network: Network, plan: Plan, outages: Outages) -> Report {
 }
 
 pub fn Report.pieces(self) -> List<Piece> {
-  (top, tables) = parallel.both_complete(
-    () => summary(@network, @plan),
-    () => (@table_pieces(:sizes), @table_pieces(:losses)),
-  )
-
-  var pieces: List<Piece> = [:words("{top}\n{sizes_title}\n")]
-  pieces.append(tables.0)
+  var pieces: List<Piece> = [:words("{summary(@network, @offered, @plan)}\n{sizes_title}\n")]
+  pieces.append(@table_pieces(:sizes))
   pieces.push(:words("\n{losses_title}\n"))
-  pieces.append(tables.1)
+  pieces.append(@table_pieces(:losses))
   pieces.push(:words("\n{approximation_note}\n"))
   pieces
 }
@@ -84,8 +86,7 @@ pub fn Report.bytes(self, piece: Piece) -> List<u8> {
   }
 }
 
-fn summary(network: Network, plan: Plan) -> Text {
-  offered = network.total_traffic()
+fn summary(network: Network, offered: [F64], plan: Plan) -> Text {
   busiest = busiest_hour(offered)
   unicode.format_table(
     [

@@ -6,7 +6,7 @@ import ./samples
 fn text(network: Network) -> Text {
   plan = dimension(network)
   outages = each_link(network, plan)
-  report = Report.new(network, plan, outages)
+  report = Report.new(network, network.total_traffic(), plan, outages)
   report.pieces().flat_map(piece => report.bytes(piece)).into_text() else panic("it's UTF-8")
 }
 

@@ -17,11 +17,12 @@ pub fn hops_to_final(routes: [Size?]) -> List<Size> {
   claim if fails Loop { links } { is_loop(routes, links) }
 
   var hops = List<Size>.filled(routes.size, 0), marks = List<Mark>.filled(routes.size, :unseen)
+  var path = List<Size>()
   for start in 0..routes.size {
-    invariant are_counts_right(routes, hops, marks), is_marked(marks, [])
+    invariant are_counts_right(routes, hops, marks), is_marked(marks, path), path.size == 0
     invariant every earlier in 0..start { marks[earlier] is :counted }
 
-    var path = List<Size>(), next: Size? = start
+    var next: Size? = start
     while next is some(link) and marks[link] is not :counted {
       invariant are_counts_right(routes, hops, marks), is_marked(marks, path), is_path(routes, path)
       invariant every earlier in 0..start { marks[earlier] is :counted }
