@@ -13,7 +13,7 @@ import ./plan { Plan }
 import ./screen { Precision, Screen }
 
 // How many outages a thread follows side by side, unless they'd have too many hours in all.
-const batch_size = 256
+const batch_size = 128
 const max_batch_hours = 65_536
 
 // Bounds loosen with each hop, so on a long route they'd go on long after the surge had died away.

@@ -8,7 +8,7 @@ import ./input { Layout, Rows }
 import ./network { Network }
 
 // A piece stays in a core's own cache between being read and being parsed.
-pub const usual_size = 256 * 1024
+pub const usual_size = 1000 * 1024
 
 // How much is read past a piece at first, to find the end of its last line.
 const overrun = 4096

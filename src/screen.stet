@@ -37,8 +37,8 @@ const barely_felt: F32 = 4e-15
 
 // An hour's loss is left out if its bound is this many levels below the worst hour's.
 pub table Precision | levels: F32 {
-  rough             | 18.0
-  fine              | 36.0
+  rough             | 22.0
+  fine              | 44.0
   exact             | 2000.0
 }
 
