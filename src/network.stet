@@ -12,7 +12,7 @@ pub const max_module_size = max_erlangs
 
 pub type Money = Decimal(2)
 pub type Price = Money where it >= 0
-pub type ModuleSize = Int where 1 <= it <= max_module_size
+pub type ModuleSize = u32 where 1 <= it <= max_module_size
 
 pub data Link {
   overflow: Size?,  // The number of the link that takes its blocked calls.

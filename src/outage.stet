@@ -22,18 +22,17 @@ const max_screened_hops = 8
 // A total that may be short by more than this share would leave the order of many others in doubt.
 const max_shortfall = 1e-4
 
+// There's one for every link, so its numbers are narrow.
 pub data Outage {
-  lost_link: Size,
+  lost_link: u32,
   total_lost: F64 = 0.0,  // The erlang-hours that the network loses, beyond the usual.
   shortfall: F64 = 0.0,   // The most that the hours which weren't followed would add to that.
-  worst_hour: Size = 0,   // The one that loses most, or the first if they tie.
+  worst_hour: u32 = 0,    // The one that loses most, or the first if they tie.
   worst_hour_lost: F64 = 0.0,
-  links_over_target: Size = 0,
-  worst_hit: Overload? = none,  // The one of those that blocks most, or the first if they tie.
+  links_over_target: u32 = 0,
+  worst_hit: u32? = none,     // The one of those that blocks most, or the first if they tie.
+  worst_blocking: F64 = 0.0,  // That link's, in its worst hour.
 }
-
-// A link that misses its target, with its blocking in its worst hour.
-pub data Overload { link: Size, blocking: F64 }
 
 // Has an outage for each place in the network's tiers.
 pub data Outages {
@@ -43,7 +42,7 @@ pub data Outages {
 
 pub fn each_link(network: Network, plan: Plan) -> Outages {
   // In this order, the surges in a batch meet the same few links, so no lane waits for another.
-  var by_place = parallel.map(network.tiers.links, lost_link => Outage { lost_link })
+  var by_place = parallel.map(network.tiers.links, link => Outage { lost_link: u32(link) })
   work_out(network, plan, edit by_place, :rough)
 
   var ranks = parallel.map(network.tiers.places, place => Rank.of(by_place, place))
@@ -129,7 +128,7 @@ fn follow(network: Network, plan: Plan, edit outages: [Outage], precision: Preci
   hour_count = network.hours.size
   var hours = Screen.new(hour_count), loads = List.filled(screen.padded(hour_count), 0.0)
   var waves = List<Wave>(), surges = List<Surge>()
-  lost_links = outages.map(outage => outage.lost_link)
+  lost_links = outages.map(outage => Size(outage.lost_link))
   network.prefetch_links(lost_links)
   for link in lost_links {
     network.tiers.places.prefetch(link)
@@ -252,7 +251,7 @@ fn pass_links(
       }
 
       if not erlang.meets(worst, network.links[link].target) {
-        outages[wave.outage].add_overload(Overload { link, blocking: worst })
+        outages[wave.outage].add_overload(link, worst)
       }
     }
   }
@@ -264,7 +263,7 @@ fn Outage.lose(edit self, surges: [Surge], edit hourly: [F64]) {
   for surge in surges {
     hourly[surge.hour] = surge.erlangs
     if surge.erlangs > @worst_hour_lost {
-      (@worst_hour, @worst_hour_lost) = (surge.hour, surge.erlangs)
+      (@worst_hour, @worst_hour_lost) = (u32(surge.hour), surge.erlangs)
     }
   }
 
@@ -275,7 +274,7 @@ fn Outage.lose(edit self, surges: [Surge], edit hourly: [F64]) {
   if @shortfall > 0.0 { @shortfall += @total_lost * F64(hourly.size) * F64.epsilon() }
 }
 
-fn Outage.add_overload(edit self, overload: Overload) {
+fn Outage.add_overload(edit self, link: Size, blocking: F64) {
   @links_over_target += 1
-  if @worst_hit is not some(worst) or overload.blocking > worst.blocking { @worst_hit = overload }
+  if blocking > @worst_blocking { (@worst_hit, @worst_blocking) = (u32(link), blocking) }
 }

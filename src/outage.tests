@@ -18,7 +18,7 @@ test "a lost link's traffic goes to its overflow link, which keeps its size" {
   expect plain.agrees(outage.total_lost, 0.4)
   expect outage.worst_hour == 0 and outage.worst_hour_lost == outage.total_lost
   expect outage.links_over_target == 1
-  expect outage.worst_hit is some(hit) and hit.link == 1 and plain.agrees(hit.blocking, 0.6)
+  expect outage.worst_hit is some(hit) and hit == 1 and plain.agrees(outage.worst_blocking, 0.6)
 }
 
 test "a link with circuits to spare absorbs the surge" {
@@ -66,8 +66,8 @@ fn expect_plain_outage(network: Network, usual: plain.Settled, outage: Outage) {
   expect outage.links_over_target == overloads.size
   expect (outage.worst_hit is none) == overloads.is_empty()
   if outage.worst_hit is some(hit) {
-    expect overloads.get(hit.link) is some(share) and plain.agrees(hit.blocking, share)
-    expect overloads.all((_, share) => share <= hit.blocking + 1e-11)
+    expect overloads.get(hit) is some(share) and plain.agrees(outage.worst_blocking, share)
+    expect overloads.all((_, share) => share <= outage.worst_blocking + 1e-11)
   }
 }
 

@@ -142,8 +142,10 @@ fn Report.prefetch_sizes(self, start: Size, end: Size) {
 fn Report.prefetch_losses(self, places: [Size]) {
   for place in places { @outages.by_place.prefetch(place) }
 
-  @network.names.prefetch(places.map(place => @outages.by_place[place].lost_link))
-  @network.names.prefetch(places.filter_map(place => @outages.by_place[place].worst_hit?.link))
+  @network.names.prefetch(places.map(place => Size(@outages.by_place[place].lost_link)))
+  @network.names.prefetch(
+    places.filter_map(place => @outages.by_place[place].worst_hit.map(link => Size(link)))
+  )
 }
 
 fn add_headings<C: Cells>(of: Table, edit cells: C) {
@@ -191,9 +193,9 @@ fn Report.add_loss<C: Cells>(self, place: Size, edit cells: C) {
   )
   add_erlangs(outage.worst_hour_lost, is_approximate, edit cells)
   add_decimal(outage.links_over_target, 0, edit cells)
-  @add_name(outage.worst_hit?.link, edit cells)
-  if outage.worst_hit is some(hit) {
-    @add_blocking(hit.blocking, is_approximate, edit cells)
+  @add_name(outage.worst_hit.map(link => Size(link)), edit cells)
+  if outage.worst_hit is not none {
+    @add_blocking(outage.worst_blocking, is_approximate, edit cells)
   } else {
     cells.right()
     cells.prepend("-")

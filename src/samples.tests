@@ -25,7 +25,7 @@ pub fn generated(seed: u64, link_count: Size, hour_count: Size) -> Network {
     peak = [0.0, 0.001, 2.0, 10.0, 40.0][rng.below(5)]
     Link {
       overflow: none,
-      module_size: [1, 1, 2, 24, 30][rng.below(5)],
+      module_size: u32([1, 1, 2, 24, 30][rng.below(5)]),
       price: 12.34,
       target: targets[rng.below(5)],
       traffic: own_traffic.add(List.filled_by(hour_count, _ => if rng.below(5) == 0 {
