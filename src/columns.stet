@@ -10,6 +10,9 @@ const powers_of_ten: List<Int> = List.filled_by(19, n => 10.pow(n))
 pub trait Cells {
   // Adds a cell that's aligned left. `is_plain` says that it's known to be printable ASCII.
   left(edit self, text: Str, is_plain: Bool)
+    require @has_room_for(text)
+
+  has_room_for(self, text: Str) -> Bool
 
   // Starts a cell that's aligned right, which is then built from its end by the next two.
   right(edit self)
@@ -56,6 +59,8 @@ inline fn Ruler.widen(edit self, more: Int) {
 }
 
 pub Ruler is Cells {
+  inline fn has_room_for(self, _text: Str) -> Bool { true }
+
   inline fn left(edit self, text: Str, is_plain: Bool) {
     @right()
     @widen(
@@ -112,6 +117,11 @@ inline fn Writer.left_plain(edit self, text: Str) {
 }
 
 pub Writer is Cells {
+  inline fn has_room_for(self, text: Str) -> Bool {
+    width = @widths[@cells_begun]
+    text.size <= width or unicode.display_width(made_safe(text)) <= width
+  }
+
   inline fn left(edit self, text: Str, is_plain: Bool) {
     if is_plain or is_printable_ascii(text) { @left_plain(text) } else { @left_unicode(text) }
   }

@@ -51,12 +51,12 @@ fn parse_bytes(bytes: [u8], default_target: Target) -> Network {
   ) else input.parse(input.decode(bytes), default_target)
 }
 
-fn print(sized: Report) -> u8 {
+fn print(written: Report) -> u8 {
   _ = cores.fold(
-    sized.pieces(),
+    written.pieces(),
     :in_order,
     0,
-    piece => sized.bytes(piece),
+    piece => written.bytes(piece),
     (edit _, take bytes) => io.write_stdout(bytes),
   ) catch e {
     return if e.reason is :closed {

@@ -15,7 +15,7 @@ const approximation_note = """
     the links that take it.
   """
 
-// Each has a row for every link. A heading that starts with > is aligned right.
+// Each table has a row for every link. A heading that starts with > is aligned right.
 pub table Table | headings: Str {
   sizes         | "link,overflow,>modules,>circuits,>cost,busiest hour,>erlangs,>blocking,>target"
   losses        | "link,>erlang-hours,worst hour,>erlangs,>links over target,worst hit,>blocking"
