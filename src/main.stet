@@ -29,6 +29,9 @@ table Exit    | code: u8 {
   pipe_closed | 141  // As a shell reports SIGPIPE.
 }
 
+// For so few, starting threads takes longer than the work.
+const few_links = 32
+
 fn read_network(path: Path?, default_target: Target) -> Network {
   opened = if path is some(name) { io.open(name) } else { io.open_stdin() }
   file = take opened else return parse_bytes(io.stdin().read_all(), default_target)
@@ -71,6 +74,7 @@ fn print(written: Report) -> u8 {
 
 fn run(options: Options) -> u8 {
   network = read_network(options.file?.path(), options.target)
+  if network.links.size <= few_links { cores.at_most(1) }
   sized = plan.dimension(network)
 
   // The total has to be added up in order, on one core, so the others get on with the outages.
