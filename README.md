@@ -66,12 +66,19 @@ The second table has the most damaging loss first. `erlang-hours` is the traffic
 ## Speed
 On four cores, for the whole run:
 
-| Network | Time |
-|-|-|
-| 10,000 links, 24 hours, up to 1,000 erlangs each | 0.1 s |
-| 10,000 links, 168 hours, up to 5,000 erlangs each | 0.4 s, in 100 MB |
-| 200,000 links, 24 hours, up to 1,000 erlangs each | 1.9 s |
-| 5,000 links in one chain, 24 hours, where every loss is felt to its end | 7 s |
+| Network | Time | Memory |
+|-|-|-|
+| 100,000 links in four tiers, 168 hours (100 MB, from `bench/national.py`) | 0.3 s | 91 MB |
+| 10,000 such links | 0.05 s | 18 MB |
+| 200,000 links with random routes, 24 hours, up to 100 erlangs each | 0.5 s | 91 MB |
+| 5,000 links in one chain, 24 hours, about 100 erlangs each at a target of 0.9 | 0.6 s | under 15 MB |
+
+A chain's time grows with the square of its length if every loss is felt to its end. A file is read in pieces, on all cores. Input from a pipe is first read whole, and a file with a line break in a cell is read whole and on one core.
+
+The calculation takes three shortcuts:
+- The recurrence starts far enough below a load that its start is forgotten, to 24 digits (src/erlang.stet).
+- Sizing skips a quiet hour if its overflow is too small to change a bit of the load that it joins (src/plan.stet).
+- An outage is followed only in the hours that cheap bounds pick (src/screen.stet), and in more if the rest could change a figure or the order of the table (src/outage.stet).
 
 ## How far to trust it
 **Proved**
@@ -79,9 +86,10 @@ On four cores, for the whole run:
 - Given the circuits that a link needs, it gets the fewest whole modules that hold them, and they cost exactly their number times the price. Finding how many it needs, and adding up the costs, are only tested.
 
 **Checked on every run**
-- Each link's calculated blocking meets its target in every hour.
+- Each link's calculated blocking meets its target in its busiest hour, and in every other hour but the quiet ones that are skipped.
 
 **Only tested**
 - Circuit counts equal those of a plain version (src/plain.tests), and no module could be spared. Loads and blocking agree with it to 11 digits.
 - The effect of losing a link agrees with working out the whole network again without it, and no traffic vanishes.
-- Reading the input, and the report, including its marks on approximate figures. A script checks the built program's report on 5,000 links against a separate calculation.
+- The shortcuts change nothing: the report's tables equal those of a version that takes none (src/exhaustive.tests), and a quiet hour meets any target.
+- Reading the input, and the report, including its marks on approximate figures. A script checks the built program's report on 5,000 links against a separate calculation, and another that a file gets the same report in pieces as it does whole.
