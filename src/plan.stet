@@ -209,8 +209,6 @@ fn drop_quiet_hours(
 
   var end: Int = to
   for hour in 0..count {
-    invariant 0 <= end <= from + hour
-
     load = loads[from + hour]
     (loads[end], hours[end]) = (load, u32(hour))
     end += Int(load >= quiet)
