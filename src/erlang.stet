@@ -7,6 +7,9 @@
 //
 // Where blocking is too small for a float, the reciprocal becomes infinite and stays so. That reads
 // back as a blocking of 0.
+part proofs/blocking, proofs/search
+
+import ./recurrence { inverse_blocking, inverse_from, is_blocking, is_enough, is_fewest }
 
 // A block is this many rows of lanes, which is enough that a step never waits for the one before.
 const rows = 8
@@ -22,6 +25,9 @@ const search_lanes = 32
 // How many circuits a search adds before it looks whether it's done.
 const steps_per_test = 8
 
+// One circuit meets any target at this load, so a search needn't tell lighter ones apart.
+const lightest_load = 1e-12
+
 // The largest share of calls that may be blocked.
 pub type Target = Share where 0 < it < 1
 pub type Share = Decimal(9)
@@ -33,106 +39,213 @@ pub data Span { circuits: Size, start: Size, end: Size }
 //
 // The spans are packed into blocks, so that no lane is idle however short they are.
 pub fn find_blocking(loads: [F64], take spans: List<Span>, edit shares: [F64]) {
+  claim if are_in_order(old spans) {
+    every span in old spans { is_found(span, loads, shares) }
+  }
+
   // A block runs until its largest span is done, so spans of like size go together.
+  spec given = spans
   spans.sort_by_int(span => span.circuits)
 
   var block = Block {}
-  for span in spans {
-    if block.filled > 0 and span.circuits > 2 * block.spans[0].circuits + lanes {
-      block.flush(edit shares)
+  for at, span in spans {
+    invariant block.has_loads(loads, spans)
+    invariant every run in block.runs { at > 0 and run.circuits <= spans[at - 1].circuits }
+    invariant every earlier in 0..at {
+      every i in spans[earlier].start..spans[earlier].end {
+        is_under_way(block.runs, loads, spans, shares, i)
+      }
+    }
+
+    if block.filled > 0 and span.circuits > 2 * block.runs[0].circuits + lanes {
+      block.flush(loads, spans, edit shares)
     }
 
     var start = span.start
     while start < span.end {
+      invariant block.has_loads(loads, spans), start >= span.start
+      invariant every run in block.runs { run.circuits <= span.circuits }
+      invariant every earlier in 0..at {
+        every i in spans[earlier].start..spans[earlier].end {
+          is_under_way(block.runs, loads, spans, shares, i)
+        }
+      }
+
+      invariant every i in span.start..start { is_under_way(block.runs, loads, spans, shares, i) }
+
       end = min(span.end, start + lanes - block.filled)
+      prove every i in start..end { is_offered(spans, i, span.circuits) }
       block.add(Span { circuits: span.circuits, start, end }, loads)
-      if block.filled == lanes { block.flush(edit shares) }
+      if block.filled == lanes { block.flush(loads, spans, edit shares) }
       start = end
     }
   }
 
-  if block.filled > 0 { block.flush(edit shares) }
+  if not block.runs.is_empty() { block.flush(loads, spans, edit shares) }
+  proof all_are_found(given, spans, loads, shares)
 }
 
-// The first `filled` values are those of the spans, end to end, with the fewest circuits first.
-type Block { values: [F64; lanes] = [0.0; lanes], filled: Size = 0, spans: List<Span> = [] }
-
-fn Block.add(edit self, span: Span, loads: [F64]) {
-  end = @filled + span.end - span.start
-  @values[@filled..end].copy_from(loads[span.start..span.end])
-  @filled = end
-  @spans.push(span)
+pub spec fn are_in_order(spans: [Span]) -> Bool {
+  every j in 0..spans.size {
+    every i in 0..j { spans[i].end <= spans[j].start }
+  }
 }
 
-fn Block.flush(edit self, edit shares: [F64]) {
+// Each of the span's loads has its own blocking, at the same position.
+pub spec fn is_found(span: Span, loads: [F64], shares: [F64]) -> Bool {
+  every i in span.start..span.end {
+    i < loads.size and i < shares.size and is_blocking(shares[i], span.circuits, loads[i])
+  }
+}
+
+// Some of a span, which is in a block's lanes from `lane` on.
+data Run { circuits: Size, start: Size, end: Size, lane: Size }
+
+fn Run.end_lane(self) -> Int { @lane + @end - @start }
+
+// The first `filled` values are those of the runs, end to end, with the fewest circuits first.
+type Block { values: [F64; lanes] = [0.0; lanes], filled: Size = 0, runs: List<Run> = [] }
+
+inline fn Block.add(edit self, span: Span, loads: [F64]) {
+  run = Run { circuits: span.circuits, start: span.start, end: span.end, lane: @filled }
+  @values[run.lane..run.end_lane()].copy_from(loads[run.start..run.end])
+  @filled = run.end_lane()
+  @runs.push(run)
+}
+
+// Only the proof reads `_loads` and `_spans`.
+fn Block.flush(edit self, _loads: [F64], _spans: [Span], edit shares: [F64]) {
+  proved require @has_loads(_loads, _spans)
+
+  claim @filled == 0, @runs.is_empty()
+  claim every i in 0.._loads.size {
+    if is_under_way(old @runs, _loads, _spans, old shares, i) { is_done(_loads, _spans, shares, i) }
+  }
+
   first = @values[0]
   @values[@filled..].fill(first)
-  loads_to_blocking(edit @values, @spans)
+  spec offered = @values
+  prove every run in @runs { has_run(offered, run, _loads, _spans) }
+  loads_to_blocking(edit @values, @runs)
+  prove every run in @runs { has_answers(@values, run, _loads, _spans) } by {
+    lanes_answer(offered, @values, run, _loads, _spans)
+  }
 
-  var lane = 0
-  for span in @spans {
-    end = lane + span.end - span.start
-    shares[span.start..span.end].copy_from(@values[lane..end])
-    lane = end
+  for at, run in @runs {
+    invariant every i in 0.._loads.size {
+      if is_under_way(@runs[..at], _loads, _spans, old shares, i) {
+        is_done(_loads, _spans, shares, i)
+      }
+    }
+
+    shares[run.start..run.end].copy_from(@values[run.lane..run.end_lane()])
+    prove every i in run.start..run.end { is_done(_loads, _spans, shares, i) }
   }
 
   @filled = 0
-  @spans.clear()
+  @runs.clear()
 }
 
 // Replaces each of a block's loads with its blocking.
-simd fn loads_to_blocking(edit values: [F64; lanes], spans: [Span]) {
-  var per_erlang = [[0.0; row_lanes]; rows], lightest = [F64.infinity(); row_lanes]
-  for row in 0..rows {
-    for k in 0..row_lanes {
-      load = values[row * row_lanes + k]
-      per_erlang[row][k] = 1.0 / load
-      lightest[k] = if load < lightest[k] { load } else { lightest[k] }
-    }
-  }
+simd fn loads_to_blocking(edit values: [F64; lanes], runs: [Run]) {
+  proved require are_sorted(runs)
 
-  var least = lightest[0]
-  for k in 1..row_lanes {
-    least = if lightest[k] < least { lightest[k] } else { least }
-  }
+  claim every run in runs { has_blocking(old values, values, run) }
 
-  var circuits = late_start(least, spans[0].circuits), first_lane = 0.0
-  var inverse = [[1.0; row_lanes]; rows], n = [F64(circuits); row_lanes], found = [1.0; lanes]
-  for at, span in spans {
-    if at == 0 or span.circuits > circuits {
-      for _ in circuits..span.circuits {
-        for k in 0..row_lanes { n[k] += 1.0 }
-        for row in 0..rows {
-          for k in 0..row_lanes {
-            inverse[row][k] = add_circuit(inverse[row][k], n[k], per_erlang[row][k])
-          }
-        }
-      }
+  var per_erlang = [0.0; lanes]
+  for k in 0..lanes { per_erlang[k] = 1.0 / values[k] }
 
-      // The earlier spans' lanes have gone past their own circuits, and keep what they found.
-      circuits = span.circuits
-      for row in 0..rows {
-        for k in 0..row_lanes {
-          lane = row * row_lanes + k
-          found[lane] = if lane_numbers[lane] >= first_lane { inverse[row][k] } else { found[lane] }
-        }
-      }
+  least = lightest(values)
+  start = late_start(least, runs[0].circuits)
+  var circuits = start, inverse = [1.0; lanes], found = [1.0; lanes]
+  for at, run in runs {
+    invariant circuits == if at == 0 { start } else { runs[at - 1].circuits }
+    invariant start <= circuits
+    invariant have_reached(inverse, 0, lanes, values, start, circuits)
+    invariant have_reached(
+      found,
+      if at == 0 { 0 } else { runs[at - 1].lane },
+      lanes,
+      values,
+      start,
+      circuits,
+    )
+    invariant every earlier in runs[..at] {
+      have_reached(found, earlier.lane, earlier.end_lane(), values, start, earlier.circuits)
     }
 
-    first_lane += F64(span.end - span.start)
+    if run.circuits > circuits {
+      for n in circuits..run.circuits {
+        invariant have_reached(inverse, 0, lanes, values, start, n)
+
+        add_to_lanes(edit inverse, F64(n + 1), per_erlang)
+      }
+
+      // The earlier runs' lanes have gone past their own circuits, and keep what they found.
+      circuits = run.circuits
+      copy_lanes(inverse, run.lane, edit found)
+    }
   }
 
   for k in 0..lanes {
     values[k] = if values[k] > 0.0 { 1.0 / found[k] } else { 0.0 }
   }
+
+  prove every run in runs { has_blocking(old values, values, run) } by {
+    prove every k in run.lane..run.end_lane() {
+      is_blocking(values[k], run.circuits, (old values)[k])
+    } by {
+      recurrence.may_start_late(least, runs[0].circuits, start, run.circuits, (old values)[k])
+    }
+  }
 }
 
-const lane_numbers: [F64; lanes] = count_lanes()
+inline fn lightest(loads: [F64; lanes]) -> F64 {
+  claim every k in 0..lanes { not (loads[k] < result) }
 
-fn count_lanes() -> [F64; lanes] {
-  var numbers = [0.0; lanes]
-  for k in 0..lanes { numbers[k] = F64(k) }
-  numbers
+  var columns = [F64.max_value(); row_lanes]
+  for row in 0..rows {
+    invariant every lane in 0..row * row_lanes { not (loads[lane] < columns[lane % row_lanes]) }
+    invariant every k in 0..row_lanes { not columns[k].is_nan() }
+
+    for k in 0..row_lanes {
+      invariant every lane in 0..row * row_lanes + k {
+        not (loads[lane] < columns[lane % row_lanes])
+      }
+
+      invariant every j in 0..row_lanes { not columns[j].is_nan() }
+
+      load = loads[row * row_lanes + k]
+      columns[k] = if load < columns[k] { load } else { columns[k] }
+    }
+  }
+
+  var least = columns[0]
+  for k in 1..row_lanes {
+    invariant every j in 0..k { least <= columns[j] }
+
+    least = if columns[k] < least { columns[k] } else { least }
+  }
+
+  least
+}
+
+inline fn add_to_lanes(edit inverse: [F64; lanes], n: F64, per_erlang: [F64; lanes]) {
+  claim every k in 0..lanes {
+    identical(inverse[k], add_circuit((old inverse)[k], n, per_erlang[k]))
+  }
+
+  for k in 0..lanes { inverse[k] = add_circuit(inverse[k], n, per_erlang[k]) }
+}
+
+inline fn copy_lanes(inverse: [F64; lanes], first: Size, edit found: [F64; lanes]) {
+  claim every k in 0..lanes {
+    identical(found[k], if k >= first { inverse[k] } else { (old found)[k] })
+  }
+
+  for k in 0..lanes {
+    found[k] = if k >= first { inverse[k] } else { found[k] }
+  }
 }
 
 // Returns a number of circuits at which the recurrence may start, as if it were 0, for this load or
@@ -140,7 +253,9 @@ fn count_lanes() -> [F64; lanes] {
 //
 // A step multiplies any error by n / A, so while there are fewer circuits than erlangs, the start
 // is forgotten. Between n = A - x and n = A - y an error shrinks by about e^((x^2 - y^2) / 2A).
-fn late_start(load: F64, circuits: Size) -> Size {
+pub fn late_start(load: F64, circuits: Size) -> Size {
+  claim result <= circuits
+
   if load <= 2.0 * fade { return 0 }
   excess = max(load - F64(circuits), 0.0)
   (load - (excess * excess + 2.0 * fade * load).sqrt()).to_int_clamped(0, circuits)
@@ -183,50 +298,106 @@ pub data Demand { load: F64, target: Target }
 
 // Returns the fewest circuits that meet each demand's target, which is 0 only if it has no load.
 pub fn fewest_circuits(demands: [Demand]) -> List<Size> {
+  claim result.size == demands.size
+  claim every i, demand in demands { is_fewest(result[i], demand.load, demand.target) }
+
   // A block of lanes runs until its slowest demand is met, so like loads go together.
   var order = List.filled_by(demands.size, i => i)
+  prove every i in 0..demands.size { order[i] == i and order.has(i) }
   order.sort_by(i => demands[i].load)
-  blocks = order.chunks(search_lanes).map(block => count_circuits(demands, block))
+  prove every i in 0..demands.size { order.has(i) }
 
-  var circuits = List<Size>.filled(demands.size, 0)
-  for at, i in order {
-    circuits[i] =
-      blocks[at / search_lanes][at % search_lanes].to_int() else panic("a count is a whole number")
+  var circuits = List<Size>.filled(demands.size, 0), start: Size = 0
+  while start < order.size {
+    invariant start <= order.size
+    invariant every at in 0..start { is_answered(demands, circuits, order[at]) }
+
+    end = min(start + search_lanes, order.size)
+    counts = count_circuits(demands, order[start..end])
+    for done in start..end {
+      invariant every at in 0..done { is_answered(demands, circuits, order[at]) }
+
+      circuits[order[done]] = counts[done - start]
+    }
+
+    start = end
   }
 
   circuits
 }
 
 // Adds circuits to every lane until all have met their targets, and counts those that each needed.
-simd fn count_circuits(demands: [Demand], chosen: [Int]) -> [F64; search_lanes] {
+simd fn count_circuits(demands: [Demand], chosen: [Int]) -> [Int; search_lanes] {
   require chosen.size <= search_lanes
+
+  claim every k, i in chosen {
+    0 <= i < demands.size and is_fewest(result[k], demands[i].load, demands[i].target)
+  }
 
   // A lane that has no load needs nothing, so it has met its goal from the start.
   var per_erlang = [0.0; search_lanes], goal = [0.0; search_lanes]
   for k, i in chosen {
-    if demands[i].load > 0.0 {
-      per_erlang[k] = 1.0 / demands[i].load
-      goal[k] = inverse_goal(demands[i].target)
+    invariant every j in 0..k {
+      0 <= chosen[j] < demands.size and is_set_up(demands[chosen[j]], per_erlang[j], goal[j])
     }
+
+    Demand { load, target } = demands[i]
+    per_erlang[k] = 1.0 / (if load > lightest_load { load } else { lightest_load })
+    goal[k] = if load > 0.0 { inverse_goal(target) } else { 0.0 }
   }
 
-  var inverse = [1.0; search_lanes], count = [0.0; search_lanes], n = 0.0
+  // `unmet` is 1 in a lane until it has met its goal.
+  var inverse = [1.0; search_lanes], unmet = [1; search_lanes], count = [0; search_lanes]
+  var n: Size = 0
   loop {
-    // The reciprocal never falls, so steps past the goal are harmless, and one test serves several.
+    invariant every k, i in chosen { has_searched(demands[i], n, inverse[k], unmet[k], count[k]) }
+
+    // Steps past a lane's goal aren't counted, so one test serves several.
     for _ in 0..steps_per_test {
-      n += 1.0
-      for k in 0..search_lanes {
-        count[k] = if inverse[k] < goal[k] { n } else { count[k] }
-        inverse[k] = add_circuit(inverse[k], n, per_erlang[k])
+      invariant every k, i in chosen { has_searched(demands[i], n, inverse[k], unmet[k], count[k]) }
+
+      spec (reached, was_unmet, counted) = (inverse, unmet, count)
+      n += 1
+      count_circuit(F64(n), per_erlang, goal, edit inverse, edit unmet, edit count)
+      prove every k, i in chosen {
+        has_searched(demands[i], n, inverse[k], unmet[k], count[k])
+      } by {
+        search_goes_on(demands[i], per_erlang[k], goal[k], n, reached[k], was_unmet[k], counted[k])
       }
     }
 
-    var unmet: u64 = 0
+    var any_unmet: u64 = 0
     for k in 0..search_lanes {
-      unmet |= if inverse[k] < goal[k] { 1 } else { 0 }
+      invariant if any_unmet == 0 {
+        every j in 0..k { unmet[j] == 0 }
+      }
+
+      any_unmet |= u64.wrap(unmet[k])
     }
 
-    if unmet == 0 { return count }
+    if any_unmet == 0 { return count }
+  }
+}
+
+// Adds circuit `n` to every lane, and counts it in those that haven't met their goals.
+inline fn count_circuit(
+  n: F64,
+  per_erlang: [F64; search_lanes],
+  goal: [F64; search_lanes],
+  edit inverse: [F64; search_lanes],
+  edit unmet: [Int; search_lanes],
+  edit count: [Int; search_lanes],
+) {
+  claim every k in 0..search_lanes {
+    unmet[k] == (if (old inverse)[k] < goal[k] { (old unmet)[k] } else { 0 })
+      and count[k] == (old count)[k] +% unmet[k]
+      and identical(inverse[k], add_circuit((old inverse)[k], n, per_erlang[k]))
+  }
+
+  for k in 0..search_lanes {
+    unmet[k] = if inverse[k] < goal[k] { unmet[k] } else { 0 }
+    count[k] +%= unmet[k]
+    inverse[k] = add_circuit(inverse[k], n, per_erlang[k])
   }
 }
 

@@ -92,16 +92,19 @@ expect 400.0 < quiet_load(600, 20.0) < 430.0
 fn circuits_for(load: F64, target: Target) -> Size { fewest_circuits([Demand { load, target }])[0] }
 
 test circuits_for {
-  -0.0, 0.01       => 0
-  0.0, 0.01        => 0
-  5e-324, 0.01     => 1
-  1.0, 0.999999999 => 1
-  1.0, 0.000000001 => 12
-  4.46, 0.01       => 10
-  4.47, 0.01       => 11
-  100.0, 0.01      => 117
-  1000.0, 0.01     => 1029
-  10000.0, 0.01    => 9970
+  -0.0, 0.01          => 0
+  0.0, 0.01           => 0
+  5e-324, 0.01        => 1
+  1e-13, 0.000000001  => 1
+  1e-9, 0.000000001   => 1
+  1.1e-9, 0.000000001 => 2
+  1.0, 0.999999999    => 1
+  1.0, 0.000000001    => 12
+  4.46, 0.01          => 10
+  4.47, 0.01          => 11
+  100.0, 0.01         => 117
+  1000.0, 0.01        => 1029
+  10000.0, 0.01       => 9970
 }
 
 test "blocking that equals the target exactly meets it" {
