@@ -2,7 +2,7 @@
 import ./erlang { Target }
 import ./names { Names }
 import ./routes
-import ./tiers { Tiers }
+import ./tiers { Tiers, has_route }
 import ./traffic { Location, Traffic }
 
 // The recurrence takes a step for each circuit, so a slip such as 1e30 would never finish. This is
@@ -36,6 +36,11 @@ pub type Network {
     if link.overflow is some(onto) {
       onto < @links.size and @hops_to_final[onto] < @hops_to_final[i]
     }
+  }
+  // The tiers are those of these links and their routes.
+  claim @tiers.links.size == @links.size
+  claim every place, link in @tiers.links {
+    has_route(@tiers.links, @tiers.onto, place, @links[link].overflow)
   }
 
 // The names of the links in a loop, and the number of the first.
