@@ -7,7 +7,7 @@ pub type Equipment {
   pub readonly circuits: Size,
   pub readonly cost: Money,
 }
-  claim @circuits == @modules * @module_size
+  claim @circuits == @modules * @module_size, @cost >= 0
 
 pub fn Equipment.nothing() -> Equipment {
   Equipment { module_size: 1, modules: 0, circuits: 0, cost: 0 }

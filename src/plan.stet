@@ -1,8 +1,11 @@
 // Sizes every link of a network, at the loads that its overflow settles on.
+part proofs/plan
+
 import parallel
 import ./equipment { Equipment, TooCostly }
 import ./erlang { Demand, Span }
-import ./network { Money, Network }
+import ./network { Link, Money, Network }
+import ./recurrence { is_enough }
 
 // How many links a thread sizes side by side.
 const batch_size = 64
@@ -13,8 +16,41 @@ const parts_per_tier = 64
 pub data SizedLink {
   equipment: Equipment = Equipment.nothing(),
   busiest_hour: Size = 0,
-  load: F64 = 0.0,      // In that hour, with all that overflows onto it.
-  blocking: F64 = 0.0,  // In that hour.
+  load: F64 = 0.0,                                // In that hour, with all that overflows onto it.
+  blocking: F64 = 0.0,                            // In that hour.
+  hourly: ProofOnly<List<F64>> = proof_only([]),  // Its load in every hour.
+}
+
+// The link meets its target in every hour, and would miss it with a module fewer. The modules are
+// its own kind, at its own price.
+pub spec fn is_sized(link: Link, sized: SizedLink) -> Bool {
+  opaque
+
+  bought = sized.equipment
+  (every load in sized.hourly { is_enough(bought.circuits, load, link.target) })
+    and not is_enough(bought.circuits - link.module_size, sized.load, link.target)
+    and has_peak(sized)
+    and bought.module_size == link.module_size
+    and bought.cost.units == bought.modules * link.price.units
+}
+
+spec fn has_peak(sized: SizedLink) -> Bool {
+  is_busiest(sized.hourly, sized.busiest_hour)
+    and identical(sized.load, sized.hourly[sized.busiest_hour])
+}
+
+spec fn is_busiest(erlangs: [F64], hour: Int) -> Bool {
+  0 <= hour < erlangs.size
+    and not erlangs[hour].is_nan()
+    and (every load in erlangs { not (load > erlangs[hour]) })
+    and every earlier in 0..hour { erlangs[earlier] != erlangs[hour] }
+}
+
+// The same, of the link at a place in the network's tiers.
+pub spec fn is_sized_at(network: Network, place: Int, sized: SizedLink) -> Bool {
+  opaque
+
+  0 <= place < network.links.size and is_sized(network.links[network.tiers.links[place]], sized)
 }
 
 // The lists are by place in the network's tiers.
@@ -42,36 +78,98 @@ fn copy_loads(network: Network, settled_loads: [List<F64>], place: Size, edit lo
 // A link's load has settled once all that overflow onto it are sized. So each round sizes one tier,
 // starting with the farthest from the final links, and no link is sized twice.
 pub fn dimension(network: Network) -> Plan {
+  claim if succeeds { result.links.size == network.links.size }
+  claim if succeeds {
+    every place, sized in result.links { is_sized_at(network, place, sized) }
+  }
+
+  claim if succeeds {
+    result.cost.units == result.links.sum(link => link.equipment.cost.units)
+  }
+
   starts = network.tiers.starts
   var links = parallel.filled_by(network.links.size, _ => SizedLink {})
   var settled_loads = List.filled(network.tiers.feeder_starts.size - 1, List<F64>())
   for tier in reverse 0..starts.size - 1 {
-    bounds = cut_between_families(network, starts[tier], starts[tier + 1])
-    parts = parallel.map_parts(edit links, bounds, (part, edit sized) => {
-      size_part(network, settled_loads, bounds[part], edit sized)
-    })
+    invariant every place in starts[tier]..links.size { is_sized_at(network, place, links[place]) }
 
-    for part in take parts {
-      for fed in take part {
-        settled_loads[network.tiers.places[fed.link]] = take fed.loads
-      }
+    for fed in take size_tier(network, settled_loads, tier, edit links) {
+      settled_loads[network.tiers.places[fed.link]] = take fed.loads
     }
   }
 
+  cost = total_cost(links)
+  Plan { links, settled_loads, cost }
+}
+
+fn total_cost(links: [SizedLink]) -> Money {
+  claim if succeeds { result.units == links.sum(link => link.equipment.cost.units) }
+  claim fails == (links.sum(link => link.equipment.cost.units) > Int.max_value())
+
   var cost: Money = 0
-  for link in links {
+  for at, link in links {
+    invariant cost.units == links[..at].sum(earlier => earlier.equipment.cost.units)
+
     cost = cost.checked_add(link.equipment.cost) else fail TooCostly {}
   }
 
-  Plan { links, settled_loads, cost }
+  cost
+}
+
+// Sizes a tier on all cores. Returns the links that each of its parts overflows onto.
+fn size_tier(
+  network: Network,
+  settled_loads: [List<F64>],
+  tier: Size,
+  edit links: [SizedLink],
+) -> List<FedLink> {
+  require tier + 1 < network.tiers.starts.size, links.size == network.links.size
+
+  spec start = network.tiers.starts[tier]
+  spec end = network.tiers.starts[tier + 1]
+  claim if succeeds {
+    every place in start..end { is_sized_at(network, place, links[place]) }
+  }
+
+  claim every place in end..links.size { identical(links[place], (old links)[place]) }
+
+  // The prover can't follow a pass that fails, so a part that costs too much is none.
+  bounds = cut_between_families(network, tier)
+  parts = parallel.map_parts(edit links, bounds, (part, edit sized) => {
+    some(size_part(network, settled_loads, bounds[part], edit sized)) catch TooCostly(_) { none }
+  })
+
+  prove every part in 0..parts.size {
+    if parts[part] is not none {
+      every place in bounds[part]..bounds[part + 1] { is_sized_at(network, place, links[place]) }
+    }
+  }
+
+  spec results = parts
+  var fed = List<FedLink>()
+  for part, found in take parts {
+    invariant every place in start..bounds[part] { is_sized_at(network, place, links[place]) }
+
+    fed.append(take found else fail TooCostly {})
+  }
+
+  fed
 }
 
 // Cuts a tier's places into parts. A link's feeders stay together, so that one thread adds up
 // their overflow, always in the same order.
-fn cut_between_families(network: Network, start: Size, end: Size) -> List<Int> {
+fn cut_between_families(network: Network, tier: Size) -> List<Int> {
+  require tier + 1 < network.tiers.starts.size
+
+  claim result.first() == network.tiers.starts[tier],
+    result.last() == network.tiers.starts[tier + 1]
+
+  (start, end) = (network.tiers.starts[tier], network.tiers.starts[tier + 1])
   part_size = max((end - start) / parts_per_tier, batch_size)
   var bounds: List<Int> = [start], at: Int = start
   while at < end {
+    invariant start <= at <= end, bounds.first() == start, bounds.last() == at
+
     at = min(at + part_size, end)
     if network.links[network.tiers.links[at - 1]].overflow is some(onto) {
       at = network.tiers.feeder_starts[network.tiers.places[onto] + 1]
@@ -93,6 +191,10 @@ fn size_part(
   first: Size,
   edit sized: [SizedLink],
 ) -> List<FedLink> {
+  claim if succeeds {
+    every at, link in sized { is_sized_at(network, first + at, link) }
+  }
+
   room = min(sized.size, batch_size) * network.hours.size
   var sizer = Sizer {
     loads: List.filled(room, 0.0),
@@ -100,7 +202,11 @@ fn size_part(
     shares: List.filled(room, 0.0),
   }
 
-  for start in 0..sized.size by batch_size {
+  var start: Size = 0
+  while start < sized.size {
+    invariant start <= sized.size,
+      every at in 0..start { is_sized_at(network, first + at, sized[at]) }
+
     end = min(start + batch_size, sized.size)
     numbers = network.tiers.links[first + start..first + end]
     network.prefetch_links(numbers)
@@ -120,6 +226,7 @@ fn size_part(
 
     sizer.buy(network, numbers, edit sized[start..end])
     sizer.pass_overflow(network, numbers, edit sized[start..end])
+    start = end
   }
 
   take sizer.fed
@@ -131,24 +238,50 @@ type Sizer { loads: List<F64>, hours: List<u32>, shares: List<F64>, fed: List<Fe
 
 // Blocking rises with load, so the circuits that do for the busiest hour do for every hour.
 fn Sizer.buy(self, network: Network, numbers: [Size], edit sized: [SizedLink]) {
-  for at, edit link in sized {
-    hourly = @loads.chunk(at, network.hours.size)
-    link.busiest_hour = busiest_hour(hourly)
-    link.load = hourly[link.busiest_hour]
+  require numbers.size == sized.size
+
+  claim if succeeds {
+    every at, number in numbers {
+      number < network.links.size and is_sized(network.links[number], sized[at])
+    }
   }
 
+  for at in 0..sized.size {
+    invariant every earlier in 0..at { has_peak(sized[earlier]) }
+
+    hourly = @loads.chunk(at, network.hours.size)
+    busiest = busiest_hour(hourly)
+    sized[at] = SizedLink {
+      busiest_hour: busiest,
+      load: hourly[busiest],
+      hourly: proof_only(hourly),
+    }
+  }
+
+  spec peaked = sized
   needed = erlang.fewest_circuits(List.filled_by(numbers.size, at => {
     Demand { load: sized[at].load, target: network.links[numbers[at]].target }
   }))
 
   for at, number in numbers {
+    invariant every done in 0..at {
+      numbers[done] < network.links.size and is_sized(network.links[numbers[done]], sized[done])
+    }
+
+    invariant every later in at..sized.size { identical(sized[later], peaked[later]) }
+
     link = network.links[number]
     sized[at].equipment = equipment.buy(needed[at], link.module_size, link.price)
+    proof modules_are_fewest(link, sized[at], needed[at])
   }
 }
 
 // Works out the links' blocking, and adds what they block to their overflow links' loads.
 fn Sizer.pass_overflow(edit self, network: Network, numbers: [Size], edit sized: [SizedLink]) {
+  claim every at, link in sized {
+    identical(link, SizedLink { ..(old sized)[at], blocking: link.blocking })
+  }
+
   var spans = List<Span>(), fed_positions = List<Size?>(), end: Size = 0
   for at, number in numbers {
     position = network.links[number].overflow.map(onto => @feed(network, onto))
@@ -171,6 +304,10 @@ fn Sizer.pass_overflow(edit self, network: Network, numbers: [Size], edit sized:
 
   erlang.find_blocking(@loads, spans, edit @shares)
   for at, span in spans {
+    invariant every i, link in sized {
+      identical(link, SizedLink { ..(old sized)[i], blocking: link.blocking })
+    }
+
     (loads, shares) = (@loads[span.start..span.end], @shares[span.start..span.end])
     hours = @hours[span.start..span.end]
     if not erlang.all_meet(shares, network.links[numbers[at]].target) {
@@ -227,22 +364,32 @@ fn add_overflow(edit onto: [F64], hours: [u32], loads: [F64], shares: [F64]) {
 pub simd fn busiest_hour(erlangs: [F64]) -> Size {
   require erlangs.size > 0
 
-  var peaks = [erlangs[0]; 8], hour = 0
+  claim is_busiest(erlangs, result)
+
+  var peaks = [0.0; 8], hour = 0
   while hour + 8 <= erlangs.size {
+    invariant hour % 8 == 0, are_peaks(peaks, erlangs, hour)
+
     for k in 0..8 {
+      invariant are_peaks(peaks, erlangs, hour + k)
+
       peaks[k] = if erlangs[hour + k] > peaks[k] { erlangs[hour + k] } else { peaks[k] }
     }
 
     hour += 8
   }
 
-  var peak = erlangs[0]
-  for k in 0..8 {
+  var peak = peaks[0]
+  for k in 1..8 {
+    invariant every earlier in 0..k { peaks[earlier] <= peak }
+
     peak = if peaks[k] > peak { peaks[k] } else { peak }
   }
 
-  for load in erlangs[hour..] {
-    peak = if load > peak { load } else { peak }
+  for last in hour..erlangs.size {
+    invariant not peak.is_nan(), every earlier in 0..last { not (erlangs[earlier] > peak) }
+
+    peak = if erlangs[last] > peak { erlangs[last] } else { peak }
   }
 
   for busiest, load in erlangs {
