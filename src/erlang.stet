@@ -269,6 +269,10 @@ inline fn add_circuit(inverse: F64, n: F64, per_erlang: F64) -> F64 {
 // The erlangs that are blocked. Some of any load always is, so too little for a float is rounded
 // up. Otherwise a link that only takes overflow would seem unused, and get no circuits.
 pub inline fn overflow(load: F64, share_blocked: F64) -> F64 {
+  claim result >= 0.0, not (result < load * share_blocked)
+  claim result == load * share_blocked or result <= F64.smallest_normal()
+  claim if load > 0.0 { result > 0.0 }
+
   (blocked, least) = (load * share_blocked, if load > 0.0 { F64.smallest_normal() } else { 0.0 })
   if blocked > least { blocked } else { least }
 }

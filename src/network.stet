@@ -30,6 +30,7 @@ pub type Network {
   pub readonly names: Names,  // The links'.
   own_traffic: Traffic,
 }
+  claim @own_traffic.hour_count == @hours.size
   // Overflow always gets nearer to a final link, so it can't loop.
   claim @hops_to_final.size == @links.size
   claim every i, link in @links {
@@ -73,8 +74,21 @@ pub fn Network.new(
   }
 }
 
+// A link's own traffic in one hour.
+pub spec fn Network.erlangs(self, link: Int, hour: Int) -> F64 {
+  opaque
+
+  if @links.get(link) is some(found) { @own_traffic.erlangs(found.traffic, hour) } else { 0.0 }
+}
+
+pub spec fn Network.is_traffic(self, link: Int, loads: [F64]) -> Bool {
+  loads.size == @hours.size and every hour, load in loads { identical(load, @erlangs(link, hour)) }
+}
+
 // Writes a link's own traffic in each hour, in erlangs.
 pub fn Network.copy_traffic(self, link: Size, edit erlangs: [F64]) {
+  claim @is_traffic(link, erlangs)
+
   @own_traffic.copy_to(@links[link].traffic, edit erlangs)
 }
 
@@ -87,6 +101,8 @@ pub fn Network.prefetch_links(self, numbers: [Size]) {
 pub fn Network.prefetch_traffic(self, link: Size) { @own_traffic.prefetch(@links[link].traffic) }
 
 pub fn Network.traffic(self, link: Size) -> List<F64> {
+  claim @is_traffic(link, result)
+
   var erlangs = List.filled(@hours.size, 0.0)
   @copy_traffic(link, edit erlangs)
   erlangs

@@ -4,8 +4,9 @@ part proofs/plan
 import parallel
 import ./equipment { Equipment, TooCostly }
 import ./erlang { Demand, Span }
+import ./feeding { FedLink, Feeding, Route, are_busy_hours, has_overflow, is_listed }
 import ./network { Link, Money, Network }
-import ./recurrence { is_enough }
+import ./recurrence { is_blocking, is_enough }
 
 // How many links a thread sizes side by side.
 const batch_size = 64
@@ -46,11 +47,19 @@ spec fn is_busiest(erlangs: [F64], hour: Int) -> Bool {
     and every earlier in 0..hour { erlangs[earlier] != erlangs[hour] }
 }
 
-// The same, of the link at a place in the network's tiers.
+// The same, of the link at a place in the network's tiers, whose blocking has been worked out.
 pub spec fn is_sized_at(network: Network, place: Int, sized: SizedLink) -> Bool {
   opaque
 
-  0 <= place < network.links.size and is_sized(network.links[network.tiers.links[place]], sized)
+  0 <= place < network.links.size
+    and is_sized(network.links[network.tiers.links[place]], sized)
+    and is_blocking(sized.blocking, sized.equipment.circuits, sized.load)
+}
+
+// These loads are the own traffic of the link at `place`, plus the overflow of all of its feeders.
+pub spec fn is_settled(network: Network, links: [SizedLink], place: Int, loads: [F64]) -> Bool {
+  (start, end) = (network.tiers.first_feeder(place), network.tiers.first_feeder(place + 1))
+  start <= end <= links.size and has_overflow(network, place, links[start..end], loads)
 }
 
 // The lists are by place in the network's tiers.
@@ -68,6 +77,8 @@ pub fn Plan.copy_loads(self, network: Network, link: Size, edit loads: [F64]) {
 }
 
 fn copy_loads(network: Network, settled_loads: [List<F64>], place: Size, edit loads: [F64]) {
+  claim are_loads(network, settled_loads, place, loads)
+
   if network.tiers.has_feeders(place) {
     loads.copy_from(settled_loads[place])
   } else {
@@ -94,7 +105,7 @@ pub fn dimension(network: Network) -> Plan {
     invariant every place in starts[tier]..links.size { is_sized_at(network, place, links[place]) }
 
     for fed in take size_tier(network, settled_loads, tier, edit links) {
-      settled_loads[network.tiers.places[fed.link]] = take fed.loads
+      settled_loads[fed.place] = take fed.loads
     }
   }
 
@@ -181,9 +192,6 @@ fn cut_between_families(network: Network, tier: Size) -> List<Int> {
   bounds
 }
 
-// A link's own traffic in each hour, plus the overflow of the feeders that have been sized.
-data FedLink { link: Size, loads: List<F64>, least_traffic: F64 }
-
 // Sizes the links from place `first` on, and returns those that they overflow onto.
 fn size_part(
   network: Network,
@@ -191,21 +199,20 @@ fn size_part(
   first: Size,
   edit sized: [SizedLink],
 ) -> List<FedLink> {
-  claim if succeeds {
-    every at, link in sized { is_sized_at(network, first + at, link) }
+  require first + sized.size <= network.links.size
+
+  claim if succeeds { are_done(network, settled_loads, first, sized) }
+  claim if succeeds and is_cut(network, first) and is_cut(network, first + sized.size) {
+    are_fed(network, first, sized, result)
   }
 
-  room = min(sized.size, batch_size) * network.hours.size
-  var sizer = Sizer {
-    loads: List.filled(room, 0.0),
-    hours: List.filled(room, u32(0)),
-    shares: List.filled(room, 0.0),
-  }
-
+  hour_count = network.hours.size
+  var sizer = Sizer.new(min(sized.size, batch_size) * hour_count), overflow = Feeding.new(first)
   var start: Size = 0
   while start < sized.size {
-    invariant start <= sized.size,
-      every at in 0..start { is_sized_at(network, first + at, sized[at]) }
+    invariant start <= sized.size, overflow.is_valid(network), overflow.first == first
+    invariant overflow.next == first + start, identical(overflow.added, sized[..start])
+    invariant are_done(network, settled_loads, first, overflow.added)
 
     end = min(start + batch_size, sized.size)
     numbers = network.tiers.links[first + start..first + end]
@@ -215,31 +222,57 @@ fn size_part(
       if network.links[link].overflow is some(onto) { network.prefetch_traffic(onto) }
     }
 
-    for at in 0..end - start {
-      copy_loads(
-        network,
-        settled_loads,
-        first + start + at,
-        edit sizer.loads.chunk(at, network.hours.size),
-      )
-    }
-
+    sizer.load(network, settled_loads, first + start, end - start)
     sizer.buy(network, numbers, edit sized[start..end])
-    sizer.pass_overflow(network, numbers, edit sized[start..end])
+    spec (earlier, bought) = (overflow.added, sized[start..end])
+    prove are_bought(network, settled_loads, first + start, bought)
+    sizer.pass_overflow(network, numbers, edit sized[start..end], edit overflow)
+    proof batch_is_done(network, settled_loads, first, earlier, bought, sized[start..end])
     start = end
   }
 
-  take sizer.fed
+  proof if is_cut(network, first) and is_cut(network, first + sized.size) {
+    part_is_fed(network, overflow)
+  }
+
+  overflow.finish()
 }
 
 // Sizes a batch of links at a time. `loads` has the hours of each, end to end, until the quiet
 // ones are dropped. `hours` then says which are left.
-type Sizer { loads: List<F64>, hours: List<u32>, shares: List<F64>, fed: List<FedLink> = [] }
+type Sizer { loads: List<F64>, hours: List<u32>, shares: List<F64> }
+
+fn Sizer.new(room: Size) -> Sizer {
+  Sizer {
+    loads: List.filled(room, 0.0),
+    hours: List.filled(room, u32(0)),
+    shares: List.filled(room, 0.0),
+  }
+}
+
+// Starts a batch of `count` links, from place `first` on.
+fn Sizer.load(edit self, network: Network, settled_loads: [List<F64>], first: Size, count: Size) {
+  claim every at in 0..count {
+    are_loads(network, settled_loads, first + at, row(@loads, at, network.hours.size))
+  }
+
+  hour_count = network.hours.size
+  for at in 0..count {
+    invariant every i in 0..at {
+      are_loads(network, settled_loads, first + i, row(@loads, i, hour_count))
+    }
+
+    spec before = @loads
+    copy_loads(network, settled_loads, first + at, edit @loads.chunk(at, hour_count))
+    proof earlier_rows_are_kept(before, @loads, at, hour_count)
+  }
+}
 
 // Blocking rises with load, so the circuits that do for the busiest hour do for every hour.
 fn Sizer.buy(self, network: Network, numbers: [Size], edit sized: [SizedLink]) {
   require numbers.size == sized.size
 
+  claim if succeeds { are_rows(@loads, network.hours.size, sized, 0) }
   claim if succeeds {
     every at, number in numbers {
       number < network.links.size and is_sized(network.links[number], sized[at])
@@ -248,6 +281,7 @@ fn Sizer.buy(self, network: Network, numbers: [Size], edit sized: [SizedLink]) {
 
   for at in 0..sized.size {
     invariant every earlier in 0..at { has_peak(sized[earlier]) }
+    invariant are_rows(@loads, network.hours.size, sized[..at], 0)
 
     hourly = @loads.chunk(at, network.hours.size)
     busiest = busiest_hour(hourly)
@@ -269,6 +303,7 @@ fn Sizer.buy(self, network: Network, numbers: [Size], edit sized: [SizedLink]) {
     }
 
     invariant every later in at..sized.size { identical(sized[later], peaked[later]) }
+    invariant are_rows(@loads, network.hours.size, sized, 0)
 
     link = network.links[number]
     sized[at].equipment = equipment.buy(needed[at], link.module_size, link.price)
@@ -277,59 +312,97 @@ fn Sizer.buy(self, network: Network, numbers: [Size], edit sized: [SizedLink]) {
 }
 
 // Works out the links' blocking, and adds what they block to their overflow links' loads.
-fn Sizer.pass_overflow(edit self, network: Network, numbers: [Size], edit sized: [SizedLink]) {
-  claim every at, link in sized {
-    identical(link, SizedLink { ..(old sized)[at], blocking: link.blocking })
+fn Sizer.pass_overflow(
+  edit self,
+  network: Network,
+  numbers: [Size],
+  edit sized: [SizedLink],
+  edit overflow: Feeding,
+) {
+  proved require overflow.is_valid(network), overflow.next == overflow.first + overflow.added.size
+  proved require are_rows(@loads, network.hours.size, sized, 0),
+    every link in sized { has_peak(link) }
+
+  claim every at, link in sized { has_blocking(link, (old sized)[at]) }
+  claim overflow.is_valid(network), identical(overflow.added, old overflow.added + sized)
+  claim overflow.first == old overflow.first, overflow.next == old overflow.next + sized.size
+
+  spec first = overflow.next
+  var routes = List<Route>()
+  for at in 0..sized.size {
+    invariant routes.size == at, are_routes(network, overflow, first, routes)
+    invariant overflow.first == old overflow.first, identical(overflow.added, old overflow.added)
+
+    routes.push(overflow.next_route(network))
   }
 
-  var spans = List<Span>(), fed_positions = List<Size?>(), end: Size = 0
-  for at, number in numbers {
-    position = network.links[number].overflow.map(onto => @feed(network, onto))
-    floor = if position is some(fed) { @fed[fed].least_traffic } else { F64.infinity() }
-    circuits = sized[at].equipment.circuits
-    quiet = min(erlang.quiet_load(circuits, floor), sized[at].load)
-
-    start = end
-    end = drop_quiet_hours(
-      edit @loads,
-      edit @hours,
-      at * network.hours.size,
-      network.hours.size,
-      start,
-      quiet,
-    )
-    spans.push(Span { circuits, start, end })
-    fed_positions.push(position)
-  }
-
-  erlang.find_blocking(@loads, spans, edit @shares)
+  spans = @find_blocking(sized, routes, network.hours.size)
   for at, span in spans {
-    invariant every i, link in sized {
-      identical(link, SizedLink { ..(old sized)[i], blocking: link.blocking })
-    }
+    invariant every done in 0..at { has_blocking(sized[done], (old sized)[done]) }
+    invariant every later in at..sized.size { identical(sized[later], (old sized)[later]) }
+    invariant overflow.first == old overflow.first, are_routes(network, overflow, first, routes)
+    invariant identical(overflow.added, old overflow.added + sized[..at])
 
     (loads, shares) = (@loads[span.start..span.end], @shares[span.start..span.end])
     hours = @hours[span.start..span.end]
+
+    // The proof that it doesn't is about the whole recurrence, and these shares start late.
     if not erlang.all_meet(shares, network.links[numbers[at]].target) {
       panic("a link misses its target")
     }
 
-    sized[at].blocking = shares[hours.partition_point(hour => hour < sized[at].busiest_hour)]
-
-    fed = fed_positions[at] else continue
-    add_overflow(edit @fed[fed].loads, hours, loads, shares)
+    prove feeding.are_blocking(shares, sized[at].equipment.circuits, loads)
+    busiest = find_hour(hours, sized[at].busiest_hour)
+    proof peak_is_kept(sized[at], routes[at].floor, hours, loads, busiest)
+    sized[at].blocking = shares[busiest]
+    overflow.add(network, routes[at], sized[at], hours, loads, shares)
   }
 }
 
-// Returns a link's position in `fed`, adding it for its first feeder.
-fn Sizer.feed(edit self, network: Network, link: Size) -> Size {
-  if @fed.last()?.link != link {
-    loads = network.traffic(link)
-    least_traffic = loads.min() else panic("there are hours")
-    @fed.push(FedLink { link, loads, least_traffic })
+fn find_hour(hours: [u32], wanted: Size) -> Size {
+  claim result < hours.size and hours[result] == wanted
+
+  at = hours.partition_point(hour => hour < wanted)
+  if hours[at] != wanted { panic("the busiest hour is never dropped") }
+  at
+}
+
+// Drops each link's quiet hours, and works out its blocking in the rest. Returns where those are.
+fn Sizer.find_blocking(
+  edit self,
+  sized: [SizedLink],
+  routes: [Route],
+  hour_count: Size,
+) -> List<Span> {
+  proved require routes.size == sized.size, are_rows(@loads, hour_count, sized, 0)
+
+  claim result.size == sized.size
+  claim every at, span in result {
+    is_span(span, @hours, @loads, sized[at], routes[at].floor)
+      and erlang.is_found(span, @loads, @shares)
   }
 
-  @fed.size - 1
+  var spans = List<Span>(), end: Size = 0
+  for at, link in sized {
+    invariant spans.size == at, are_rows(@loads, hour_count, sized, at), erlang.are_in_order(spans)
+    invariant every i, span in spans {
+      span.end <= end and is_span(span, @hours, @loads, sized[i], routes[i].floor)
+    }
+
+    spec before = self
+    (start, quiet) = (end, feeding.quiet_load(link, routes[at].floor))
+    end = drop_quiet_hours(edit @loads, edit @hours, at * hour_count, hour_count, start, quiet)
+    prove identical(link.hourly, before.loads[at * hour_count..at * hour_count + hour_count])
+    proof later_rows_are_kept(before.loads, @loads, at, sized.size, hour_count)
+    prove every i, span in spans { is_span(span, @hours, @loads, sized[i], routes[i].floor) } by {
+      span_is_kept(span, before, self, sized[i], routes[i].floor)
+    }
+
+    spans.push(Span { circuits: link.equipment.circuits, start, end })
+  }
+
+  erlang.find_blocking(@loads, spans, edit @shares)
+  spans
 }
 
 // Moves the loads that are at least `quiet`, of the `count` at `from`, back to `to`. Returns where
@@ -344,20 +417,41 @@ fn drop_quiet_hours(
 ) -> Size {
   require to <= from, from + count <= loads.size, hours.size == loads.size, count <= u32.max_value()
 
+  spec hourly = (old loads)[from..from + count]
+  claim to <= result <= to + count,
+    are_busy_hours(hours[to..result], loads[to..result], hourly, quiet)
+  claim every i in 0..to {
+    identical(loads[i], (old loads)[i]) and hours[i] == (old hours)[i]
+  }
+
+  claim every i in from + count..loads.size { identical(loads[i], (old loads)[i]) }
+
   var end: Int = to
   for hour in 0..count {
+    invariant to <= end <= to + hour
+    invariant every i in 0..to {
+      identical(loads[i], (old loads)[i]) and hours[i] == (old hours)[i]
+    }
+
+    invariant every i in from + hour..loads.size { identical(loads[i], (old loads)[i]) }
+    invariant every at in to..end {
+      hours[at] < hour
+        and identical(loads[at], hourly[hours[at]])
+        and every i in to..at { hours[i] < hours[at] }
+    }
+
+    invariant every earlier in 0..hour {
+      if hourly[earlier] >= quiet {
+        any at in to..end { hours[at] == earlier }
+      }
+    }
+
     load = loads[from + hour]
     (loads[end], hours[end]) = (load, u32(hour))
     end += Int(load >= quiet)
   }
 
   end
-}
-
-fn add_overflow(edit onto: [F64], hours: [u32], loads: [F64], shares: [F64]) {
-  require loads.size == hours.size, shares.size == hours.size
-
-  for at, hour in hours { onto[hour] += erlang.overflow(loads[at], shares[at]) }
 }
 
 // Returns the hour with the most erlangs, or the first of several that tie.

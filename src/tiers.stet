@@ -122,6 +122,15 @@ fn add_chain(edit links: List<Size>, first: Size, next: [Size], _routes: [Size?]
   }
 }
 
+// Where a place's feeders start. They end where the next place's do.
+pub spec fn Tiers.first_feeder(self, place: Int) -> Int {
+  opaque
+
+  claim result >= 0, feeders_start_at(result, place, @onto)
+
+  if place < 0 { 0 } else { @feeder_starts.get(place) else @links.size }
+}
+
 pub fn Tiers.has_feeders(self, place: Size) -> Bool {
   claim result == @onto.has(place)
 

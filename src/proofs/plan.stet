@@ -29,3 +29,197 @@ proof fn modules_are_fewest(link: Link, sized: SizedLink, needed: Size) {
     recurrence.lighter_load_is_served(bought.circuits, load, sized.load, link.target)
   }
 }
+
+// One link's hours, in a list that has several end to end.
+spec fn row(loads: [F64], at: Int, hour_count: Int) -> [F64] {
+  opaque
+
+  start = at * hour_count
+  if 0 <= start <= start + hour_count <= loads.size { loads[start..start + hour_count] } else { [] }
+}
+
+spec fn are_rows(loads: [F64], hour_count: Int, sized: [SizedLink], first: Int) -> Bool {
+  every at, link in sized {
+    link.hourly.size == hour_count
+      and (at < first or identical(link.hourly, row(loads, at, hour_count)))
+  }
+}
+
+// These are the loads that have been saved for a place, or its own traffic if it has no feeders.
+spec fn are_loads(network: Network, settled_loads: [List<F64>], place: Int, loads: [F64]) -> Bool {
+  opaque
+
+  0 <= place < network.links.size
+    and if network.tiers.onto.has(place) {
+      place < settled_loads.size and identical(loads, settled_loads[place])
+    } else {
+      network.is_traffic(network.tiers.links[place], loads)
+    }
+}
+
+spec fn are_bought(
+  network: Network,
+  settled_loads: [List<F64>],
+  first: Size,
+  sized: [SizedLink],
+) -> Bool {
+  first + sized.size <= network.links.size and every at, link in sized {
+    is_sized(network.links[network.tiers.links[first + at]], link)
+      and are_loads(network, settled_loads, first + at, link.hourly)
+  }
+}
+
+spec fn is_done(network: Network, settled_loads: [List<F64>], place: Int, link: SizedLink) -> Bool {
+  is_sized_at(network, place, link) and are_loads(network, settled_loads, place, link.hourly)
+}
+
+spec fn are_done(
+  network: Network,
+  settled_loads: [List<F64>],
+  first: Int,
+  sized: [SizedLink],
+) -> Bool {
+  every at, link in sized { is_done(network, settled_loads, first + at, link) }
+}
+
+spec fn has_blocking(link: SizedLink, bought: SizedLink) -> Bool {
+  identical(link, SizedLink { ..bought, blocking: link.blocking })
+    and is_blocking(link.blocking, link.equipment.circuits, link.load)
+}
+
+spec fn are_routes(network: Network, overflow: Feeding, first: Int, routes: [Route]) -> Bool {
+  overflow.is_valid(network)
+    and overflow.next == first + routes.size
+    and every at, route in routes { overflow.has_route(network, first + at, route) }
+}
+
+spec fn is_span(span: Span, hours: [u32], loads: [F64], link: SizedLink, floor: F64) -> Bool {
+  span.start <= span.end <= min(hours.size, loads.size)
+    and span.circuits == link.equipment.circuits
+    and are_busy_hours(
+      hours[span.start..span.end],
+      loads[span.start..span.end],
+      link.hourly,
+      feeding.quiet_load(link, floor),
+    )
+}
+
+// No link has feeders on both sides of this place.
+spec fn is_cut(network: Network, at: Int) -> Bool {
+  onto = network.tiers.onto
+  at <= 0 or at >= onto.size or onto[at - 1] == -1 or onto[at - 1] < onto[at]
+}
+
+// `fed` has just the links that these overflow onto, each with all of its overflow.
+spec fn are_fed(network: Network, first: Int, sized: [SizedLink], fed: [FedLink]) -> Bool {
+  opaque
+
+  are_listed(network, first, first + sized.size, fed)
+    and every link in fed { is_fed(network, first, sized, link) }
+}
+
+spec fn are_listed(network: Network, start: Int, end: Int, fed: [FedLink]) -> Bool {
+  0 <= start
+    and end <= network.links.size
+    and every feeder in start..end { is_listed(fed, network.tiers.onto[feeder]) }
+}
+
+spec fn is_fed(network: Network, first: Int, sized: [SizedLink], link: FedLink) -> Bool {
+  start = network.tiers.first_feeder(link.place) - first
+  end = network.tiers.first_feeder(link.place + 1) - first
+  0 <= start < end <= sized.size
+    and has_overflow(network, link.place, sized[start..end], link.loads)
+}
+
+proof fn earlier_rows_are_kept(before: [F64], after: [F64], at: Size, hour_count: Size) {
+  require at * hour_count <= before.size, after.size == before.size
+  require every i in 0..at * hour_count { identical(after[i], before[i]) }
+
+  claim every i in 0..at {
+    identical(row(after, i, hour_count), row(before, i, hour_count))
+  } by {
+    mul_monotonic(i + 1, at, hour_count)
+  }
+}
+
+proof fn later_rows_are_kept(before: [F64], after: [F64], at: Size, end: Size, hour_count: Size) {
+  require after.size == before.size
+  require every i in at * hour_count + hour_count..after.size { identical(after[i], before[i]) }
+
+  claim every i in at + 1..end {
+    identical(row(after, i, hour_count), row(before, i, hour_count))
+  } by {
+    mul_monotonic(at + 1, i, hour_count)
+  }
+}
+
+proof fn span_is_kept(span: Span, before: Sizer, after: Sizer, link: SizedLink, floor: F64) {
+  require is_span(span, before.hours, before.loads, link, floor)
+  require after.loads.size == before.loads.size, after.hours.size == before.hours.size
+  require every i in 0..span.end {
+    identical(after.loads[i], before.loads[i]) and after.hours[i] == before.hours[i]
+  }
+
+  claim is_span(span, after.hours, after.loads, link, floor)
+
+  prove identical(after.loads[span.start..span.end], before.loads[span.start..span.end])
+  prove identical(after.hours[span.start..span.end], before.hours[span.start..span.end])
+}
+
+proof fn peak_is_kept(link: SizedLink, floor: F64, hours: [u32], loads: [F64], at: Size) {
+  require has_peak(link), are_busy_hours(hours, loads, link.hourly, feeding.quiet_load(link, floor))
+  require at < hours.size, hours[at] == link.busiest_hour
+
+  claim at < loads.size and identical(loads[at], link.load)
+}
+
+proof fn batch_is_done(
+  network: Network,
+  settled_loads: [List<F64>],
+  first: Size,
+  earlier: [SizedLink],
+  bought: [SizedLink],
+  batch: [SizedLink],
+) {
+  require first + earlier.size <= network.links.size,
+    are_done(network, settled_loads, first, earlier)
+  require are_bought(network, settled_loads, first + earlier.size, bought)
+  require batch.size == bought.size, every at, link in batch { has_blocking(link, bought[at]) }
+
+  claim are_done(network, settled_loads, first, earlier + batch)
+
+  prove every at, link in batch {
+    is_done(network, settled_loads, first + earlier.size + at, link)
+  } by {
+    blocking_keeps_size(
+      network.links[network.tiers.links[first + earlier.size + at]],
+      bought[at],
+      link,
+    )
+  }
+}
+
+proof fn blocking_keeps_size(link: Link, bought: SizedLink, sized: SizedLink) {
+  require is_sized(link, bought), has_blocking(sized, bought)
+
+  claim is_sized(link, sized)
+}
+
+proof fn family_is_not_cut(network: Network, at: Int, place: Size) {
+  require is_cut(network, at)
+
+  claim at <= network.tiers.first_feeder(place) or network.tiers.first_feeder(place + 1) <= at
+}
+
+proof fn part_is_fed(network: Network, overflow: Feeding) {
+  require overflow.is_valid(network), overflow.next == overflow.first + overflow.added.size
+  require is_cut(network, overflow.first), is_cut(network, overflow.next)
+
+  claim are_fed(network, overflow.first, overflow.added, overflow.fed)
+
+  prove every link in overflow.fed { is_fed(network, overflow.first, overflow.added, link) } by {
+    family_is_not_cut(network, overflow.first, link.place)
+    family_is_not_cut(network, overflow.next, link.place)
+    unfold overflow.feeders(network, link.place)
+  }
+}
