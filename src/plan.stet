@@ -71,8 +71,28 @@ pub data Plan {
   cost: Money,
 }
 
+// These are the loads that have been saved for a place, or its own traffic if it has no feeders.
+pub spec fn are_loads(
+  network: Network,
+  settled_loads: [List<F64>],
+  place: Int,
+  loads: [F64],
+) -> Bool {
+  opaque
+
+  0 <= place < network.links.size
+    and if network.tiers.onto.has(place) {
+      place < settled_loads.size and identical(loads, settled_loads[place])
+    } else {
+      network.is_traffic(network.tiers.links[place], loads)
+    }
+}
+
 // Writes a link's load in each hour.
 pub fn Plan.copy_loads(self, network: Network, link: Size, edit loads: [F64]) {
+  claim link < network.links.size
+    and are_loads(network, @settled_loads, network.tiers.places[link], loads)
+
   copy_loads(network, @settled_loads, network.tiers.places[link], edit loads)
 }
 
@@ -94,6 +114,18 @@ pub fn dimension(network: Network) -> Plan {
     every place, sized in result.links { is_sized_at(network, place, sized) }
   }
 
+  // The loads that it's sized for have all the overflow of its feeders, at their sizes in the plan.
+  claim if succeeds {
+    every place, sized in result.links { is_settled(network, result.links, place, sized.hourly) }
+  }
+
+  // Those are the loads that `copy_loads` gives.
+  claim if succeeds {
+    every place, sized in result.links {
+      are_loads(network, result.settled_loads, place, sized.hourly)
+    }
+  }
+
   claim if succeeds {
     result.cost.units == result.links.sum(link => link.equipment.cost.units)
   }
@@ -102,15 +134,27 @@ pub fn dimension(network: Network) -> Plan {
   var links = parallel.filled_by(network.links.size, _ => SizedLink {})
   var settled_loads = List.filled(network.tiers.feeder_starts.size - 1, List<F64>())
   for tier in reverse 0..starts.size - 1 {
-    invariant every place in starts[tier]..links.size { is_sized_at(network, place, links[place]) }
+    invariant is_planned_from(network, links, settled_loads, starts[tier])
 
-    for fed in take size_tier(network, settled_loads, tier, edit links) {
-      settled_loads[fed.place] = take fed.loads
-    }
+    spec (links_before, loads_before) = (links, settled_loads)
+    fed = size_tier(network, settled_loads, tier, edit links)
+    spec saved = fed
+    save_loads(fed, edit settled_loads)
+    proof tier_is_planned(network, tier, links_before, links, loads_before, settled_loads, saved)
   }
 
   cost = total_cost(links)
   Plan { links, settled_loads, cost }
+}
+
+fn save_loads(take fed: List<FedLink>, edit settled_loads: [List<F64>]) {
+  claim are_saved(old fed, old settled_loads, settled_loads)
+
+  for at, link in take fed {
+    invariant are_saved((old fed)[..at], old settled_loads, settled_loads)
+
+    settled_loads[link.place] = take link.loads
+  }
 }
 
 fn total_cost(links: [SizedLink]) -> Money {
@@ -139,7 +183,7 @@ fn size_tier(
   spec start = network.tiers.starts[tier]
   spec end = network.tiers.starts[tier + 1]
   claim if succeeds {
-    every place in start..end { is_sized_at(network, place, links[place]) }
+    is_range_done(network, settled_loads, links, start, end, result)
   }
 
   claim every place in end..links.size { identical(links[place], (old links)[place]) }
@@ -150,18 +194,30 @@ fn size_tier(
     some(size_part(network, settled_loads, bounds[part], edit sized)) catch TooCostly(_) { none }
   })
 
-  prove every part in 0..parts.size {
-    if parts[part] is not none {
-      every place in bounds[part]..bounds[part + 1] { is_sized_at(network, place, links[place]) }
+  spec results = parts
+  prove every part, found in results {
+    if found is some(its_fed) {
+      are_done(network, settled_loads, bounds[part], links[bounds[part]..bounds[part + 1]])
+        and are_fed(network, bounds[part], links[bounds[part]..bounds[part + 1]], its_fed)
     }
   }
 
-  spec results = parts
   var fed = List<FedLink>()
   for part, found in take parts {
-    invariant every place in start..bounds[part] { is_sized_at(network, place, links[place]) }
+    invariant is_range_done(network, settled_loads, links, start, bounds[part], fed)
 
-    fed.append(take found else fail TooCostly {})
+    more = take found else fail TooCostly {}
+    proof part_joins(
+      network,
+      settled_loads,
+      links,
+      start,
+      bounds[part],
+      bounds[part + 1],
+      fed,
+      more,
+    )
+    fed.append(more)
   }
 
   fed
@@ -174,12 +230,14 @@ fn cut_between_families(network: Network, tier: Size) -> List<Int> {
 
   claim result.first() == network.tiers.starts[tier],
     result.last() == network.tiers.starts[tier + 1]
+  claim every bound in result { is_cut(network, bound) }
 
   (start, end) = (network.tiers.starts[tier], network.tiers.starts[tier + 1])
   part_size = max((end - start) / parts_per_tier, batch_size)
   var bounds: List<Int> = [start], at: Int = start
   while at < end {
     invariant start <= at <= end, bounds.first() == start, bounds.last() == at
+    invariant every bound in bounds { is_cut(network, bound) }
 
     at = min(at + part_size, end)
     if network.links[network.tiers.links[at - 1]].overflow is some(onto) {
@@ -346,7 +404,7 @@ fn Sizer.pass_overflow(
     (loads, shares) = (@loads[span.start..span.end], @shares[span.start..span.end])
     hours = @hours[span.start..span.end]
 
-    // The proof that it doesn't is about the whole recurrence, and these shares start late.
+    // The proof of the target is about the whole recurrence, but these shares had a late start.
     if not erlang.all_meet(shares, network.links[numbers[at]].target) {
       panic("a link misses its target")
     }
