@@ -1,9 +1,9 @@
 // Reads a network from CSV, with a row for each link and a column for each hour.
 import csv
 import ./erlang { Share, Target }
-import ./hundredths { Scanner }
+import ./hundredths { Scanner, cell_start, plain_value }
 import ./names { Index, Names }
-import ./traffic { Traffic }
+import ./traffic { Location, Traffic, from_hundredths }
 import ./network { Link, ModuleSize, Money, Network, Price, max_erlangs, max_module_size }
 
 const link_columns: List<Text> = ["link", "overflow", "module", "price", "target"]
@@ -102,11 +102,20 @@ fn Rows.add_usual(
   layout: Layout,
   edit scanner: Scanner,
 ) -> Bool {
+  claim @traffic.keeps(old @traffic), (old @links).is_prefix_of(@links)
+  claim @links.size == old @links.size + Int(result)
+  claim if result {
+    has_row(@traffic, @links[old @links.size].traffic, text, start)
+  }
+
   var ends = [0; 5], size = 0
-  for edit end in ends {
+  for column in 0..5 {
+    invariant start + size == cell_start(text, start, column)
+
     end = size + text[start + size..].find_in_or_end(csv_marks)
     if text.get(start + end) != ',' { return false }
-    size = end + 1
+    proof hundredths.cell_ends_at(text, start + size, start + end)
+    (ends[column], size) = (end, end + 1)
   }
 
   cells = text[start..start + size].utf8() else return false
@@ -117,9 +126,25 @@ fn Rows.add_usual(
   if name.is_empty() or not scanner.scan(text, start + size) { return false }
 
   location = @traffic.add_hundredths(scanner.cells())
+  prove every hour in 0..@traffic.hour_count + 1 {
+    cell_start(text, start, 5 + hour) == cell_start(text, start + size, hour)
+  }
+
+  prove has_row(@traffic, location, text, start)
   link = Link { overflow: none, module_size, price, target, traffic: location }
   @push(link, name, cells[ends[0] + 1..ends[1]].trim(), line)
   true
+}
+
+// Whether the hours that are kept at `at` are the cells after the first five of the row at `start`.
+spec fn has_row(kept: Traffic, at: Location, text: [u8], start: Int) -> Bool {
+  kept.has(at)
+    and cell_start(text, start, 5 + kept.hour_count) == text.size + 1
+    and every hour in 0..kept.hour_count {
+      plain_value(text, cell_start(text, start, 5 + hour)) is some(count)
+        and 0 <= count <= u32.max_value()
+        and identical(kept.erlangs(at, hour), from_hundredths(u32(count), at))
+    }
 }
 
 fn Rows.add_line(edit self, text: Str, line: Size, layout: Layout) {
@@ -130,8 +155,22 @@ fn Rows.add_line(edit self, text: Str, line: Size, layout: Layout) {
 pub fn Rows.is_empty(self) -> Bool { @links.is_empty() }
 
 pub fn Rows.append(edit self, take later: Rows) {
+  claim @traffic.keeps(old @traffic), (old @links).is_prefix_of(@links)
+  claim @links.size == old @links.size + old later.links.size
+  claim every at, link in old later.links {
+    @traffic.has_same(@links[old @links.size + at].traffic, old later.traffic, link.traffic)
+      or not (old later.traffic).has(link.traffic)
+  }
+
+  spec moved = later
   pages_before = @traffic.append(take later.traffic)
-  for link in later.links {
+  for at, link in later.links {
+    invariant @links.size == old @links.size + at, (old @links).is_prefix_of(@links)
+    invariant every i in 0..at {
+      @traffic.has_same(@links[old @links.size + i].traffic, moved.traffic, moved.links[i].traffic)
+        or not moved.traffic.has(moved.links[i].traffic)
+    }
+
     @links.push(Link { ..link, traffic: link.traffic.after(pages_before) })
   }
 

@@ -135,7 +135,7 @@ proof fn shift_drops_bits(mask: u64, count: Int) {
   claim every k in 0..64 { has_bit(mask >> count, k) == has_bit(mask, k + count) }
 }
 
-proof fn cell_ends_at(text: [u8], from: Int, end: Int) {
+pub proof fn cell_ends_at(text: [u8], from: Int, end: Int) {
   require 0 <= from <= end <= text.size, end == text.size or text[end] == ','
   require every i in from..end { text[i] != ',' }
   decreases end - from
