@@ -405,12 +405,20 @@ inline fn count_circuit(
   }
 }
 
-pub fn meets(share_blocked: F64, target: Target) -> Bool { share_blocked <= most_blocking(target) }
+pub fn meets(share_blocked: F64, target: Target) -> Bool {
+  claim result == (share_blocked <= 1.0 / recurrence.goal(target))
+
+  share_blocked <= most_blocking(target)
+}
 
 pub simd fn all_meet(shares_blocked: [F64], target: Target) -> Bool {
+  claim result == every share in shares_blocked { meets(share, target) }
+
   most = most_blocking(target)
   var misses: u64 = 0
-  for share in shares_blocked {
+  for at, share in shares_blocked {
+    invariant (misses == 0) == every earlier in shares_blocked[..at] { meets(earlier, target) }
+
     misses |= if share <= most { 0 } else { 1 }
   }
 

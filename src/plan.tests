@@ -1,3 +1,6 @@
+import runtime
+import sim
+import tasks
 import ./exhaustive
 import ./plain
 import ./samples
@@ -42,6 +45,21 @@ test "a link that's offered any overflow, however little, gets a module" {
 test "a total that's too large for money is refused" {
   price = "50000000000000000"
   expect circuits(["a,,30,{price},,1,1", "b,,30,{price},,1,1"]) fails TooCostly {}
+}
+
+test "a link that's a circuit short stops the run" {
+  network = samples.of_rows(["a,,1,1,,3,4", "b,,1,1,0.001,20,100", "c,,1,1,0.1,7,2"])
+  short = each(0..3)
+  sim.allow_panics(1)
+  expect tasks.isolated(() => {
+    var sizer = Sizer.new(6), sized = List.filled(3, SizedLink {}), overflow = Feeding.new(0)
+    sizer.load(network, [], 0, 3)
+    sizer.buy(network, network.tiers.links, edit sized)
+    sized[short].equipment = equipment.buy(sized[short].equipment.circuits - 1, 1, 1)
+    sizer.pass_overflow(network, network.tiers.links, edit sized, edit overflow)
+  }) fails tasks.StopReport { .. }
+
+  expect runtime.last_stop()?.message == "a link misses its target"
 }
 
 expect busiest_hour([1.0, 3.0, 3.0, 2.0]) == 1
