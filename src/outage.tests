@@ -1,3 +1,4 @@
+import ./exhaustive
 import ./plain
 import ./plan { dimension }
 import ./samples
@@ -19,6 +20,23 @@ test "a lost link's traffic goes to its overflow link, which keeps its size" {
   expect outage.worst_hour == 0 and outage.worst_hour_lost == outage.total_lost
   expect outage.links_over_target == 1
   expect outage.worst_hit is some(hit) and hit == 1 and plain.agrees(outage.worst_blocking, 0.6)
+}
+
+test "the worst hit is the first link on the route, of those that tie" {
+  // Without a, the one circuit of b and the one of c are each offered an erlang.
+  (a, b, c) = ("a,b,1,1,0.5,1,0", "b,c,1,1,0.4,0,0", "c,,1,1,0.45,0.5,0")
+  network = samples.of_rows(each([a, b, c], [a, c, b]))
+  overloads = exhaustive.lose(network, exhaustive.dimension(network), 0).overloads
+  expect overloads.map(overload => overload.blocking) == [0.5, 0.5]
+
+  outage = each_link(network, dimension(network)).by_place[network.tiers.places[0]]
+  expect outage.links_over_target == 2 and outage.worst_blocking == 0.5
+  expect outage.worst_hit is some(hit) and network.names.get(hit) == "b"
+}
+
+test "the worst hour is the first of those that tie" {
+  outages = outages_of(["a,b,1,1,0.5,1,1", "b,,1,1,0.5,0.5,0.5"])
+  expect outages.all(outage => outage.worst_hour == 0 and outage.worst_hour_lost > 0.0)
 }
 
 test "a link with circuits to spare absorbs the surge" {
