@@ -125,9 +125,26 @@ data Surge { hour: Size, erlangs: F64, hops: Size }
 
 // Fills in a batch of blank outages, by moving all their surges a hop at a time.
 fn follow(network: Network, plan: Plan, edit outages: [Outage], precision: Precision) {
+  var waves = List<Wave>(), surges = List<Surge>()
+  start_waves(network, plan, precision, edit waves, edit surges, edit outages)
+  loop {
+    move_on(network, edit waves, edit surges, edit outages)
+    if waves.is_empty() { return }
+    pass_links(network, plan, waves, edit surges, edit outages)
+  }
+}
+
+// Adds a wave at each lost link, with what it carried in the hours that the screen picks.
+fn start_waves(
+  network: Network,
+  plan: Plan,
+  precision: Precision,
+  edit waves: List<Wave>,
+  edit surges: List<Surge>,
+  edit outages: [Outage],
+) {
   hour_count = network.hours.size
   var hours = Screen.new(hour_count), loads = List.filled(screen.padded(hour_count), 0.0)
-  var waves = List<Wave>(), surges = List<Surge>()
   lost_links = outages.map(outage => Size(outage.lost_link))
   network.prefetch_links(lost_links)
   for link in lost_links {
@@ -152,11 +169,6 @@ fn follow(network: Network, plan: Plan, edit outages: [Outage], precision: Preci
   }
 
   keep_carried(network, plan, waves, edit surges)
-  loop {
-    move_on(network, edit waves, edit surges, edit outages)
-    if waves.is_empty() { return }
-    pass_links(network, plan, waves, edit surges, edit outages)
-  }
 }
 
 // Reduces each lost link's load to the part that it carried, since the rest overflowed anyway.

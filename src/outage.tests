@@ -57,9 +57,31 @@ fn carried_by_all(circuits: [Int], loads: [List<F64>], hour: Size) -> F64 {
   total
 }
 
+// Returns what each link's outage loses in each hour. An Outage keeps only their total and the
+// worst, so this takes the steps that `follow` does, and notes the surges that leave a final link.
+fn hourly_losses(network: Network, precision: Precision) -> List<List<F64>> {
+  plan = dimension(network)
+  var outages = network.tiers.links.map(link => Outage { lost_link: u32(link) })
+  var lost = List.filled(outages.size, List.filled(network.hours.size, 0.0))
+  var waves = List<Wave>(), surges = List<Surge>()
+  start_waves(network, plan, precision, edit waves, edit surges, edit outages)
+  while not waves.is_empty() {
+    for wave in waves.filter(wave => network.links[wave.link].overflow is none) {
+      for surge in surges[wave.start..wave.end] {
+        lost[outages[wave.outage].lost_link][surge.hour] = surge.erlangs
+      }
+    }
+
+    move_on(network, edit waves, edit surges, edit outages)
+    pass_links(network, plan, waves, edit surges, edit outages)
+  }
+
+  lost
+}
+
 // The plain version takes the link's circuits away, and works out the whole network again. It
 // counts what's carried and not what's lost, so they agree only if no traffic vanishes.
-fn expect_plain_outage(network: Network, usual: plain.Settled, outage: Outage) {
+fn expect_plain_outage(network: Network, usual: plain.Settled, outage: Outage, hourly: [F64]) {
   var circuits = copy usual.circuits
   circuits[outage.lost_link] = 0
   loads = plain.loads_with(network, circuits)
@@ -67,6 +89,12 @@ fn expect_plain_outage(network: Network, usual: plain.Settled, outage: Outage) {
     carried_by_all(usual.circuits, usual.loads, hour) - carried_by_all(circuits, loads, hour)
   })
 
+  for hour, erlangs in lost {
+    expect hourly[hour] >= 0.0 and hourly[hour].is_near(erlangs, 1e-9)
+  }
+
+  expect outage.total_lost == math.sum(hourly)
+    and outage.worst_hour_lost == hourly[outage.worst_hour]
   expect 0.0 <= outage.worst_hour_lost <= outage.total_lost
   expect outage.total_lost.is_near(lost.sum(), 1e-9)
   expect outage.worst_hour_lost.is_near(lost[outage.worst_hour], 1e-9)
@@ -95,8 +123,9 @@ fn expect_plain_outages(network: Network) {
   usual = plain.dimension(network)
   var exact = outages.map(outage => Outage { lost_link: outage.lost_link })
   follow(network, dimension(network), edit exact, :exact)
+  hourly = hourly_losses(network, :exact)
   for at, outage in outages {
-    expect_plain_outage(network, usual, exact[at])
+    expect_plain_outage(network, usual, exact[at], hourly[at])
 
     // Screening changes nothing but the total, and that by no more than it says.
     expect outage.total_lost <= exact[at].total_lost <= outage.most_lost()
@@ -110,6 +139,21 @@ test "outages in small networks match the plain version" (seed: u64, links: u8, 
 
 test "outages in several batches match the plain version" {
   expect_plain_outages(samples.generated(2, batch_size + 5, 2))
+}
+
+test "each hour that's followed loses what it does with no shortcuts" (
+  seed: u64,
+  peak: u8,
+  precision: Precision,
+) {
+  network = samples.national(seed, 20, 2.0 * F64(peak))
+  usual = exhaustive.dimension(network)
+  for link, hourly in hourly_losses(network, precision) {
+    for hour, erlangs in exhaustive.lose(network, usual, link).extra {
+      is_left_out = precision is not :exact and hourly[hour] == 0.0
+      expect hourly[hour] == erlangs or is_left_out
+    }
+  }
 }
 
 fn losing(total_lost: F64, shortfall: F64) -> Outage {

@@ -64,12 +64,42 @@ test "a link that's a circuit short stops the run" {
 
 expect busiest_hour([1.0, 3.0, 3.0, 2.0]) == 1
 
+// Returns the blocking that sizing works out for each link and hour, or none if it skips the hour.
+// It takes each overflow link's load to be at least `floor`, so with a floor of 0 it skips none.
+fn hourly_blocking(network: Network, floor: F64) -> List<List<F64?>> {
+  (plan, count, hour_count) = (dimension(network), network.links.size, network.hours.size)
+  var sizer = Sizer.new(count * hour_count)
+  sizer.load(network, plan.settled_loads, 0, count)
+  spans =
+    sizer.find_blocking(plan.links, List.filled(count, Route { position: none, floor }), hour_count)
+
+  var shares = List.filled(count, List<F64?>.filled(hour_count, none))
+  for place, span in spans {
+    for at in span.start..span.end {
+      shares[network.tiers.links[place]][sizer.hours[at]] = sizer.shares[at]
+    }
+  }
+
+  shares
+}
+
 fn expect_plain_plan(network: Network) {
   plan = listed(network)
   expected = plain.dimension(network)
   expect plan.links.map(link => link.equipment.circuits) == expected.circuits
+  (every_hour, busy_hours) = (hourly_blocking(network, 0.0), hourly_blocking(network, 1.0))
   for i, link in plan.links {
-    for hour, load in expected.loads[i] { expect plain.agrees(plan.loads[i][hour], load) }
+    for hour, load in expected.loads[i] {
+      expect plain.agrees(plan.loads[i][hour], load)
+
+      blocking = plain.blocking(expected.circuits[i], load)
+      expect every_hour[i][hour] is some(share) and plain.agrees(share, blocking)
+      if busy_hours[i][hour] is some(share) {
+        expect plain.agrees(share, blocking)
+      } else {
+        expect 1.0 + load * blocking == 1.0
+      }
+    }
 
     expect link.load == plan.loads[i][link.busiest_hour] and link.load == plan.loads[i].max()
     expect plain.agrees(
