@@ -1,5 +1,7 @@
+import random
 import ./exhaustive
 import ./plain
+import ./samples
 
 data TrunkGroup { circuits: Size, loads: List<F64> }
 
@@ -77,6 +79,31 @@ test "nor does it for a link that's swamped" {
   expect one_blocking(circuits, load) == exhaustive.blocking(circuits, load)
 }
 
+// Several feeders' overflow can bring a link more than the billion erlangs that a cell may have.
+test "a late start is forgotten to 24 digits, on links of up to ten billion erlangs" (seed: u64) {
+  var rng = random.new(seed)
+  load = samples.of_any_scale(edit rng, 2.0, 10.0)
+  shortage = [0.0, 3.0 * load.sqrt(), -3.0 * load.sqrt(), load][rng.below(4)] * rng.float()
+  circuits = (load - shortage).to_int_clamped()
+
+  // The start's error is followed by itself, since it's far too small to show in a difference.
+  start = late_start(load, circuits)
+  var inverse = 1.0, error = 1.0 / exhaustive.blocking(start, load) - 1.0
+  for n in start + 1..=circuits {
+    inverse = add_circuit(inverse, F64(n), 1.0 / load)
+    error *= F64(n) / load
+  }
+
+  expect error < 1.3e-24 * inverse
+  expect 1.0 / inverse == exhaustive.blocking(circuits, load)
+}
+
+test "a block of lanes gets every bit right at a billion erlangs" {
+  (circuits, loads) = (999_950_000, [999_900_000.5, 999_950_000.0, 1e9])
+  expect blocking([TrunkGroup { circuits, loads }])[0]
+    == loads.map(load => exhaustive.blocking(circuits, load))
+}
+
 expect late_start(4400.0, 4500) == 3704
 
 test "a quiet load's overflow changes no bit of the floor, and meets the strictest target" {
@@ -85,6 +112,19 @@ test "a quiet load's overflow changes no bit of the floor, and meets the stricte
   load = quiet_load(circuits, floor)
   expect floor + exhaustive.overflow(circuits, load) == floor
   expect plain.meets(circuits, load, 1e-9)
+}
+
+test "so does a quiet load on links of up to ten billion circuits" (seed: u64) {
+  var rng = random.new(seed)
+  for high in [1.0, 2.0, 3.0, 4.0, 6.0, 10.0] {
+    circuits = samples.of_any_scale(edit rng, 0.0, high).to_int_clamped()
+    floor = samples.of_any_scale(edit rng, [-200.0, -3.0][rng.below(2)], 9.0)
+    load = quiet_load(circuits, floor)
+
+    // That's half of the last bit, of a floor that's just below a power of two.
+    expect exhaustive.overflow(circuits, load) < floor * F64.epsilon() / 4.0
+    expect exhaustive.blocking(circuits, load) < 1e-9
+  }
 }
 
 expect 400.0 < quiet_load(600, 20.0) < 430.0

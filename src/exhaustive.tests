@@ -9,11 +9,43 @@ import ./network { Money, Network }
 
 type Percent = Decimal(7)
 
+// Past this many circuits, a test hasn't time to start from the first.
+const many_circuits = 25_000
+
 pub fn blocking(circuits: Int, load: F64) -> F64 {
-  if load == 0.0 { return 0.0 }
-  var inverse = 1.0
-  for n in 1..=circuits { inverse = (F64(n) * (1.0 / load)).mul_add(inverse, 1.0) }
-  1.0 / inverse
+  if load == 0.0 { 0.0 } else { 1.0 / inverse_at(circuits, load) }
+}
+
+// Returns 1/B as it comes from the first circuit. For a huge link it starts later, from a guess
+// that's too low and from one that's too high. A step never swaps two values' order, so if the two
+// end up equal, so would the true one between them.
+fn inverse_at(circuits: Int, load: F64) -> F64 {
+  var run_up = 64 + 16 * circuits.isqrt()
+  loop {
+    start = min(circuits, load.to_int_clamped()) - run_up
+    if circuits <= many_circuits or start <= 0 { return follow(1.0, 0, circuits, load) }
+
+    // No link carries more erlangs than it has circuits, so 1/B is at most half of this.
+    too_high = 2.0 * load / (load - F64(start))
+    low = follow(1.0, start, circuits, load)
+    if low == follow(too_high, start, circuits, load) { return low }
+    run_up *= 2
+  }
+}
+
+fn follow(first: F64, start: Int, circuits: Int, load: F64) -> F64 {
+  var inverse = first
+  for n in start + 1..=circuits {
+    inverse = (F64(n) * (1.0 / load)).mul_add(inverse, 1.0)
+    if inverse > F64.max_value() { break }
+  }
+
+  inverse
+}
+
+test "a huge link's two guesses give what a start from the first circuit does" {
+  (circuits, load) = (100_000, each(1.0, 90_000.5, 99_500.0, 100_000.0, 100_700.25, 1e9))
+  expect inverse_at(circuits, load) == follow(1.0, 0, circuits, load)
 }
 
 pub fn overflow(circuits: Int, load: F64) -> F64 {
@@ -23,7 +55,10 @@ pub fn overflow(circuits: Int, load: F64) -> F64 {
 fn inverse_goal(target: Target) -> F64 { (1.0 - 1e-12) / F64(target) }
 
 fn fewest_circuits(load: F64, target: Target) -> Int {
-  var circuits = 0, inverse = 1.0
+  // A huge link starts just below the erlangs that it has to carry.
+  too_few = (load * (1.0 - F64(target))).to_int_clamped() - 2
+  var circuits = if too_few > many_circuits { too_few } else { 0 }
+  var inverse = inverse_at(circuits, load)
   while load > 0.0 and inverse < inverse_goal(target) {
     circuits += 1
     inverse = (F64(circuits) * (1.0 / load)).mul_add(inverse, 1.0)
@@ -31,6 +66,8 @@ fn fewest_circuits(load: F64, target: Target) -> Int {
 
   circuits
 }
+
+expect fewest_circuits(1e9, 0.01) == 990_000_099
 
 fn peak(erlangs: [F64]) -> F64 { erlangs.max() else panic("there are hours") }
 fn peak_hour(erlangs: [F64]) -> Int { erlangs.find(peak(erlangs)) else panic("some hour has it") }

@@ -67,3 +67,8 @@ pub fn national_csv(seed: u64, hour_count: Size, final_peak: F64) -> Text {
 pub fn national(seed: u64, hour_count: Size, final_peak: F64) -> Network {
   input.parse(national_csv(seed, hour_count, final_peak), 0.01)
 }
+
+// A number from 10 to the power `low` up to 10 to the power `high`, with each power as likely.
+pub fn of_any_scale(edit rng: random.Rng, low: F64, high: F64) -> F64 {
+  10.0.pow(low + (high - low) * rng.float())
+}
