@@ -4,8 +4,10 @@
 // That matters for tiny losses, whose order in the report can turn on a single rounding.
 import math
 import unicode
+import ./equipment
 import ./erlang { Target }
 import ./network { Money, Network }
+import ./plan { Plan, SizedLink }
 
 type Percent = Decimal(7)
 
@@ -86,6 +88,25 @@ pub fn dimension(network: Network) -> Settled {
   }
 
   Settled { circuits, loads }
+}
+
+// The same as the program's Plan, for links that are too heavy for it to size in a test.
+pub fn Settled.as_plan(self, network: Network) -> Plan {
+  links = network.tiers.links.map(i => {
+    (link, load) = (network.links[i], peak(@loads[i]))
+    SizedLink {
+      equipment: equipment.buy(@circuits[i], link.module_size, link.price),
+      busiest_hour: peak_hour(@loads[i]),
+      load,
+      blocking: blocking(@circuits[i], load),
+    }
+  })
+
+  Plan {
+    links,
+    settled_loads: network.tiers.links.map(i => copy @loads[i]),
+    cost: links.sum(link => link.equipment.cost),
+  }
 }
 
 pub data Loss { extra: List<F64>, overloads: List<Overload> }

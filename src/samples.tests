@@ -72,3 +72,23 @@ pub fn national(seed: u64, hour_count: Size, final_peak: F64) -> Network {
 pub fn of_any_scale(edit rng: random.Rng, low: F64, high: F64) -> F64 {
   10.0.pow(low + (high - low) * rng.float())
 }
+
+// A short chain of links of any size that's accepted. A link's hours differ by anything from less
+// than an F32 can show to most of its load, and a large module may leave it far from full.
+pub fn heavy(seed: u64) -> Network {
+  var rng = random.new(seed), text = "link,overflow,module,price,target,h0,h1,h2"
+  targets = ["0.000000001", "0.000001", "0.00003", "0.01", "0.5", "0.9999", "0.999999999"]
+  count = 2 + rng.below(3)
+  for i in 0..count {
+    peak = of_any_scale(edit rng, [-9.0, 3.0, 7.0][rng.below(3)], 9.0)
+    modules = [1.0, 30.0, 20.0 * peak.sqrt() * rng.float()]
+    module = modules[rng.below(3)].to_int_clamped(1, 1_000_000_000)
+    onto = if i + 1 < count { "{i + 1}" } else { "" }
+    text.add("\n{i},{onto},{module},1,{targets[rng.below(targets.size)]}")
+    for _ in 0..3 {
+      text.add(",{peak * (1.0 - of_any_scale(edit rng, -9.0, 0.0))}")
+    }
+  }
+
+  input.parse(text, 0.01)
+}
