@@ -123,18 +123,13 @@ simd fn narrow(loads: [F64], edit narrowed: [F32]) {
 
 // Bounds what the lost link carried. It carried the most, and the least share, at its peak.
 simd fn start(edit rows: [Bounds], loads: [F64], least_share: F32, peak: F32) {
-  most_carried = greater(peak * (least_share * round_up + rounding_noise), least_factor)
-  share = least_share * round_down - rounding_noise
+  most_carried = carried_above(peak, least_share)
   for at, edit row in rows {
     hourly = loads[at * lanes..at * lanes + lanes]
     for k in 0..lanes {
       load = if hourly[k] > 0.0 { F32(hourly[k]) } else { -1.0 }
-      row.least[k] = greater(load * share - least_factor, 0.0)
-      row.most[k] = if load < 0.0 {
-        0.0
-      } else {
-        lesser(load * round_up + least_factor, most_carried)
-      }
+      row.least[k] = carried_below(load, least_share)
+      row.most[k] = if load < 0.0 { 0.0 } else { lesser(load_above(load), most_carried) }
 
       row.hops[k] = 0
     }
@@ -148,11 +143,9 @@ data Hop { number: u32, circuits: F32, worst_blocking: F32, target: F32 }
 simd fn pass(edit rows: [Bounds], loads: [F32], hop: Hop) {
   simd512.enable()
   (circuits, target, number) = (hop.circuits, hop.target, hop.number)
-  per_circuit = round_up / circuits
   blocking_when_full = 0.8 / circuits.sqrt()
   least_steepness = 1.0 + 1.25 * circuits.sqrt()  // Makes the slope 1 for a link that's full.
   levels_per_decay = circuits * -1.442695
-  least_share_carried = round_down - hop.worst_blocking
 
   var least_peak: Row = [0.0; lanes]
   for at, edit row in rows {
@@ -161,22 +154,22 @@ simd fn pass(edit rows: [Bounds], loads: [F32], hop: Hop) {
       is_felt = row.most[k] > usual[k] * absorbed
       row.felt_margin[k] = usual[k].mul_add(-barely_felt, row.most[k])
       load = usual[k] + row.most[k]
-      spare = greater(load.mul_add(-per_circuit, 1.0), 0.0)
+      spare = spare_below(load, circuits)
       level = levels_per_decay * decay(spare)
       kept_level = greater(level, least_level)
       blocking = blocking_when_full * power_above(kept_level)
       slope = lesser(blocking * circuits.mul_add(spare, least_steepness), 1.0)
 
-      surge = row.most[k].mul_add(round_up, load.mul_add(rounding_noise, least_factor))
-      overflow = circuits.mul_add(blocking, greater(load.mul_add(round_up, -circuits), 0.0))
+      surge = surge_above(row.most[k], load)
+      overflow = circuits.mul_add(blocking, excess_above(load, circuits))
       row.most[k] = if is_felt { lesser(surge * slope, overflow) } else { 0.0 }
       row.levels_over[k] = kept_level - level
       row.risky_load[k] = if is_felt & ((blocking > target) | (spare == 0.0)) { load } else { 0.0 }
 
       // The link can't take more of a surge than it has idle circuits.
       least_peak[k] = greater(usual[k] + row.least[k], least_peak[k])
-      most_idle = usual[k].mul_add(-least_share_carried, circuits * round_up)
-      row.least[k] = greater(row.least[k].mul_add(round_down, -most_idle), 0.0)
+      most_idle = idle_above(usual[k], circuits, hop.worst_blocking)
+      row.least[k] = rest_below(row.least[k], most_idle)
     }
   }
 
@@ -186,6 +179,72 @@ simd fn pass(edit rows: [Bounds], loads: [F32], hop: Hop) {
       row.hops[k] = if row.risky_load[k] > peak { number } else { row.hops[k] }
     }
   }
+}
+
+// Each of these rounds to the safe side, even though its arguments may be off by `error` already.
+// That's more than two roundings to an F32.
+spec fn error() -> F64 { 2e-7 }
+spec fn raised(x: F32) -> F64 { F64(x) * (1.0 + error()) }
+spec fn lowered(x: F32) -> F64 { F64(x) * (1.0 - error()) }
+
+// This is more than 2^32 links of a billion erlangs each could add up to.
+spec fn is_amount(x: F32) -> Bool { 0.0 <= x <= 1e19 }
+
+inline fn load_above(load: F32) -> F32 {
+  claim if is_amount(load) { F64(result) >= raised(load) }
+
+  load * round_up + least_factor
+}
+
+inline fn carried_above(load: F32, share: F32) -> F32 {
+  claim if is_amount(load) and 0.0 <= share <= 1.0 { F64(result) >= raised(load) * raised(share) }
+
+  greater(load * (share * round_up + rounding_noise), least_factor)
+}
+
+inline fn carried_below(load: F32, share: F32) -> F32 {
+  claim if is_amount(load) and 0.0 <= share <= 1.0 { F64(result) <= lowered(load) * lowered(share) }
+
+  greater(load * (share * round_down - rounding_noise) - least_factor, 0.0)
+}
+
+// This is d. Where it's over a half, `decay` leaves out far more than its rounding could add.
+inline fn spare_below(load: F32, circuits: F32) -> F32 {
+  claim if is_amount(load) and is_amount(circuits) and circuits >= 1.0 and 0.0 < result <= 0.5 {
+    F64(result) <= 1.0 - raised(load) / lowered(circuits)
+  }
+
+  greater(load.mul_add(-(round_up / circuits), 1.0), 0.0)
+}
+
+inline fn surge_above(surge: F32, load: F32) -> F32 {
+  claim if is_amount(surge) and is_amount(load) { F64(result) >= raised(surge) + 9e-16 * F64(load) }
+
+  surge.mul_add(round_up, load.mul_add(rounding_noise, least_factor))
+}
+
+inline fn excess_above(load: F32, circuits: F32) -> F32 {
+  claim if is_amount(load) and is_amount(circuits) and circuits >= 1.0 {
+    F64(result) >= raised(load) - lowered(circuits)
+  }
+
+  greater(load.mul_add(round_up, -circuits), 0.0)
+}
+
+inline fn idle_above(load: F32, circuits: F32, blocking: F32) -> F32 {
+  claim if is_amount(load) and is_amount(circuits) and circuits >= 1.0 and 0.0 <= blocking <= 1.0 {
+    F64(result) >= raised(circuits) - lowered(load) * (1.0 - raised(blocking))
+  }
+
+  load.mul_add(-(round_down - blocking), circuits * round_up)
+}
+
+inline fn rest_below(surge: F32, idle: F32) -> F32 {
+  claim if is_amount(surge) and is_amount(idle) and result > least_factor {
+    F64(result) <= lowered(surge) - F64(idle)
+  }
+
+  greater(surge.mul_add(round_down, -idle), 0.0)
 }
 
 // Picks the hours whose bounds are within `levels` of the greatest, and bounds the sum of the rest.
