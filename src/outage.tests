@@ -141,6 +141,11 @@ test "outages in several batches match the plain version" {
   expect_plain_outages(samples.generated(2, batch_size + 5, 2))
 }
 
+test "no traffic vanishes on a route that's too long to screen" {
+  chain = List.filled_by(max_screened_hops + 4, i => "{i},{i + 1},1,1,0.5,{10 + i},{20 - i}")
+  expect_plain_outages(samples.of_rows([chain.join("\n"), "{chain.size},,1,1,0.5,3,4"]))
+}
+
 test "each hour that's followed loses what it does with no shortcuts" (
   seed: u64,
   peak: u8,
@@ -164,6 +169,15 @@ test "a total isn't clear if its shortfall is large, or could change how it's ro
   expect losing(1.004, 1e-6).is_clear() and losing(1.005, 0.0).is_clear()
   expect not losing(1.0049999, 1e-6).is_clear()
   expect not losing(0.0, 1e-200).is_clear()
+}
+
+test "a shortfall allows for a tiny hour that would tip the total's rounding" {
+  (big, half_bit) = (each(0..3), F64.epsilon() / 2.0)
+  small = (big + each(1, 2)) % 3
+  var outage = Outage { lost_link: 0, shortfall: 1e-25 }, hourly = [0.0; 3], all = [1e-25; 3]
+  (all[big], all[small]) = (1.0, half_bit)
+  outage.lose([big, small].map(hour => Surge { hour, erlangs: all[hour], hops: 0 }), edit hourly)
+  expect outage.total_lost <= math.sum(all) <= outage.most_lost()
 }
 
 test "totals that could overtake or be overtaken are close calls, unless all are exact" {

@@ -83,7 +83,7 @@ test "losses that tie but for an hour that's screened out are still in order" {
     "b,hub,1,1,0.000001,20,3",
     "c,hub,1,1,0.000001,20,2",
     "d,hub,1,1,0.000001,20,3",
-    "hub,,1,1,,100,{each(0, 45, 55, 62)}",
+    "hub,,1,1,,100,{each(0..=62)}",
   ])
 
   expect_exhaustive_report(network)
