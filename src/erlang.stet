@@ -49,14 +49,6 @@ pub fn find_blocking(loads: [F64], take spans: List<Span>, edit shares: [F64]) {
 
   var block = Block {}
   for at, span in spans {
-    invariant block.has_loads(loads, spans)
-    invariant every run in block.runs { at > 0 and run.circuits <= spans[at - 1].circuits }
-    invariant every earlier in 0..at {
-      every i in spans[earlier].start..spans[earlier].end {
-        is_under_way(block.runs, loads, spans, shares, i)
-      }
-    }
-
     if block.filled > 0 and span.circuits > 2 * block.runs[0].circuits + lanes {
       block.flush(loads, spans, edit shares)
     }
@@ -74,7 +66,6 @@ pub fn find_blocking(loads: [F64], take spans: List<Span>, edit shares: [F64]) {
       invariant every i in span.start..start { is_under_way(block.runs, loads, spans, shares, i) }
 
       end = min(span.end, start + lanes - block.filled)
-      prove every i in start..end { is_offered(spans, i, span.circuits) }
       block.add(Span { circuits: span.circuits, start, end }, loads)
       if block.filled == lanes { block.flush(loads, spans, edit shares) }
       start = end
@@ -124,22 +115,11 @@ fn Block.flush(edit self, _loads: [F64], _spans: [Span], edit shares: [F64]) {
 
   first = @values[0]
   @values[@filled..].fill(first)
-  spec offered = @values
-  prove every run in @runs { has_run(offered, run, _loads, _spans) }
   loads_to_blocking(edit @values, @runs)
-  prove every run in @runs { has_answers(@values, run, _loads, _spans) } by {
-    lanes_answer(offered, @values, run, _loads, _spans)
-  }
+  prove every run in @runs { has_answers(@values, run, _loads, _spans) }
 
-  for at, run in @runs {
-    invariant every i in 0.._loads.size {
-      if is_under_way(@runs[..at], _loads, _spans, old shares, i) {
-        is_done(_loads, _spans, shares, i)
-      }
-    }
-
+  for run in @runs {
     shares[run.start..run.end].copy_from(@values[run.lane..run.end_lane()])
-    prove every i in run.start..run.end { is_done(_loads, _spans, shares, i) }
   }
 
   @filled = 0
@@ -160,8 +140,6 @@ simd fn loads_to_blocking(edit values: [F64; lanes], runs: [Run]) {
   var circuits = start, inverse = [1.0; lanes], found = [1.0; lanes]
   for at, run in runs {
     invariant circuits == if at == 0 { start } else { runs[at - 1].circuits }
-    invariant start <= circuits
-    invariant have_reached(inverse, 0, lanes, values, start, circuits)
     invariant have_reached(
       found,
       if at == 0 { 0 } else { runs[at - 1].lane },
@@ -190,14 +168,6 @@ simd fn loads_to_blocking(edit values: [F64; lanes], runs: [Run]) {
   for k in 0..lanes {
     values[k] = if values[k] > 0.0 { 1.0 / found[k] } else { 0.0 }
   }
-
-  prove every run in runs { has_blocking(old values, values, run) } by {
-    prove every k in run.lane..run.end_lane() {
-      is_blocking(values[k], run.circuits, (old values)[k])
-    } by {
-      recurrence.may_start_late(least, runs[0].circuits, start, run.circuits, (old values)[k])
-    }
-  }
 }
 
 inline fn lightest(loads: [F64; lanes]) -> F64 {
@@ -205,15 +175,12 @@ inline fn lightest(loads: [F64; lanes]) -> F64 {
 
   var columns = [F64.max_value(); row_lanes]
   for row in 0..rows {
-    invariant every lane in 0..row * row_lanes { not (loads[lane] < columns[lane % row_lanes]) }
     invariant every k in 0..row_lanes { not columns[k].is_nan() }
 
     for k in 0..row_lanes {
       invariant every lane in 0..row * row_lanes + k {
         not (loads[lane] < columns[lane % row_lanes])
       }
-
-      invariant every j in 0..row_lanes { not columns[j].is_nan() }
 
       load = loads[row * row_lanes + k]
       columns[k] = if load < columns[k] { load } else { columns[k] }
@@ -307,13 +274,10 @@ pub fn fewest_circuits(demands: [Demand]) -> List<Size> {
 
   // A block of lanes runs until its slowest demand is met, so like loads go together.
   var order = List.filled_by(demands.size, i => i)
-  prove every i in 0..demands.size { order[i] == i and order.has(i) }
   order.sort_by(i => demands[i].load)
-  prove every i in 0..demands.size { order.has(i) }
 
   var circuits = List<Size>.filled(demands.size, 0), start: Size = 0
   while start < order.size {
-    invariant start <= order.size
     invariant every at in 0..start { is_answered(demands, circuits, order[at]) }
 
     end = min(start + search_lanes, order.size)
@@ -358,16 +322,8 @@ simd fn count_circuits(demands: [Demand], chosen: [Int]) -> [Int; search_lanes] 
 
     // Steps past a lane's goal aren't counted, so one test serves several.
     for _ in 0..steps_per_test {
-      invariant every k, i in chosen { has_searched(demands[i], n, inverse[k], unmet[k], count[k]) }
-
-      spec (reached, was_unmet, counted) = (inverse, unmet, count)
       n += 1
       count_circuit(F64(n), per_erlang, goal, edit inverse, edit unmet, edit count)
-      prove every k, i in chosen {
-        has_searched(demands[i], n, inverse[k], unmet[k], count[k])
-      } by {
-        search_goes_on(demands[i], per_erlang[k], goal[k], n, reached[k], was_unmet[k], counted[k])
-      }
     }
 
     var any_unmet: u64 = 0

@@ -91,7 +91,6 @@ pub fn Feeding.next_route(edit self, network: Network) -> Route {
   link = feeder.overflow else return Route { position: none, floor: F64.infinity() }
   place = network.tiers.places[link]
   prove place == onto
-  proof places_rise(old self, network)
   if @fed.last()?.place != place {
     loads = network.traffic(link)
     proof new_link_is_fed(old self, network, place, loads)
@@ -106,9 +105,7 @@ fn least(loads: [F64]) -> F64 {
   claim every load in loads { not (load < result) }
 
   var found = loads[0]
-  for at, load in loads {
-    invariant every earlier in 0..at { not (loads[earlier] < found) }
-
+  for load in loads {
     found = if load < found { load } else { found }
   }
 
@@ -164,9 +161,5 @@ fn add_overflow(edit onto: [F64], hours: [u32], loads: [F64], shares: [F64]) {
 
   claim if are_rising(hours) { has_added(old onto, onto, hours, loads, shares, hours.size) }
 
-  for at, hour in hours {
-    invariant if are_rising(hours) { has_added(old onto, onto, hours, loads, shares, at) }
-
-    onto[hour] += erlang.overflow(loads[at], shares[at])
-  }
+  for at, hour in hours { onto[hour] += erlang.overflow(loads[at], shares[at]) }
 }

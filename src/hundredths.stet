@@ -107,7 +107,6 @@ simd fn find_words(text: [u8], start: Size, cell_count: Size, edit words: [u64])
     if count >= cell_count { return false }
     block = text[at - 8..at + block_bytes]
     commas = masks.bitmask_x64(k => block[8 + k] == ',')
-    proof block_starts(text, start, at, count, commas)
     found = add_words(block, commas, edit words[count..], text, start, at, count)
     (at, count) = (at + block_bytes, count + found)
   }
@@ -117,9 +116,7 @@ simd fn find_words(text: [u8], start: Size, cell_count: Size, edit words: [u64])
   if at < text.size {
     last = text.size - block_bytes
     var commas = masks.bitmask_x64(k => text[last + k] == ',')
-    proof shift_drops_bits(commas, at - last)
     commas >>= at - last
-    proof block_starts(text, start, at, count, commas)
     while commas != 0 {
       invariant are_left(text, start, at, count, commas), are_words(text, start, words, 0, count)
 
@@ -128,13 +125,10 @@ simd fn find_words(text: [u8], start: Size, cell_count: Size, edit words: [u64])
       commas = masks.clear_first_set_bit(commas)
       count += 1
     }
-
-    proof block_ends(text, start, at, count)
   }
 
   // The last cell also fills any lanes that are left in its row.
   if count + 1 != cell_count { return false }
-  prove is_in_cell(text, start, text.size, count)
   proof text_ends_cell(text, start, count)
   words[count..count + lanes].fill(text.load_be64(text.size - 8))
   true
@@ -201,10 +195,6 @@ simd fn convert(words: [u64], edit values: [u32]) -> Bool {
   simd512.enable()
   var faults: u64 = 0
   for at, word in words {
-    invariant if faults <= 0xffff_ffff {
-      every i in 0..at { spells(words[i], values[i]) }
-    }
-
     value = cell_value(word)
     faults |= value
     values[at] = u32.wrap(value)

@@ -114,7 +114,6 @@ fn Rows.add_usual(
 
     end = size + text[start + size..].find_in_or_end(csv_marks)
     if text.get(start + end) != ',' { return false }
-    proof hundredths.cell_ends_at(text, start + size, start + end)
     (ends[column], size) = (end, end + 1)
   }
 
@@ -130,7 +129,6 @@ fn Rows.add_usual(
     cell_start(text, start, 5 + hour) == cell_start(text, start + size, hour)
   }
 
-  prove has_row(@traffic, location, text, start)
   link = Link { overflow: none, module_size, price, target, traffic: location }
   @push(link, name, cells[ends[0] + 1..ends[1]].trim(), line)
   true

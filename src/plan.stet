@@ -134,6 +134,7 @@ pub fn dimension(network: Network) -> Plan {
   var links = parallel.filled_by(network.links.size, _ => SizedLink {})
   var settled_loads = List.filled(network.tiers.feeder_starts.size - 1, List<F64>())
   for tier in reverse 0..starts.size - 1 {
+    // The later tiers are finished, so this one's loads have settled.
     invariant is_planned_from(network, links, settled_loads, starts[tier])
 
     spec (links_before, loads_before) = (links, settled_loads)
@@ -150,11 +151,7 @@ pub fn dimension(network: Network) -> Plan {
 fn save_loads(take fed: List<FedLink>, edit settled_loads: [List<F64>]) {
   claim are_saved(old fed, old settled_loads, settled_loads)
 
-  for at, link in take fed {
-    invariant are_saved((old fed)[..at], old settled_loads, settled_loads)
-
-    settled_loads[link.place] = take link.loads
-  }
+  for link in take fed { settled_loads[link.place] = take link.loads }
 }
 
 fn total_cost(links: [SizedLink]) -> Money {
@@ -162,9 +159,7 @@ fn total_cost(links: [SizedLink]) -> Money {
   claim fails == (links.sum(link => link.equipment.cost.units) > Int.max_value())
 
   var cost: Money = 0
-  for at, link in links {
-    invariant cost.units == links[..at].sum(earlier => earlier.equipment.cost.units)
-
+  for link in links {
     cost = cost.checked_add(link.equipment.cost) else fail TooCostly {}
   }
 
@@ -206,18 +201,7 @@ fn size_tier(
   for part, found in take parts {
     invariant is_range_done(network, settled_loads, links, start, bounds[part], fed)
 
-    more = take found else fail TooCostly {}
-    proof part_joins(
-      network,
-      settled_loads,
-      links,
-      start,
-      bounds[part],
-      bounds[part + 1],
-      fed,
-      more,
-    )
-    fed.append(more)
+    fed.append(take found else fail TooCostly {})
   }
 
   fed
@@ -237,7 +221,6 @@ fn cut_between_families(network: Network, tier: Size) -> List<Int> {
   var bounds: List<Int> = [start], at: Int = start
   while at < end {
     invariant start <= at <= end, bounds.first() == start, bounds.last() == at
-    invariant every bound in bounds { is_cut(network, bound) }
 
     at = min(at + part_size, end)
     if network.links[network.tiers.links[at - 1]].overflow is some(onto) {
@@ -268,9 +251,7 @@ fn size_part(
   var sizer = Sizer.new(min(sized.size, batch_size) * hour_count), overflow = Feeding.new(first)
   var start: Size = 0
   while start < sized.size {
-    invariant start <= sized.size, overflow.is_valid(network), overflow.first == first
     invariant overflow.next == first + start, identical(overflow.added, sized[..start])
-    invariant are_done(network, settled_loads, first, overflow.added)
 
     end = min(start + batch_size, sized.size)
     numbers = network.tiers.links[first + start..first + end]
@@ -283,7 +264,6 @@ fn size_part(
     sizer.load(network, settled_loads, first + start, end - start)
     sizer.buy(network, numbers, edit sized[start..end])
     spec (earlier, bought) = (overflow.added, sized[start..end])
-    prove are_bought(network, settled_loads, first + start, bought)
     sizer.pass_overflow(network, numbers, edit sized[start..end], edit overflow)
     proof batch_is_done(network, settled_loads, first, earlier, bought, sized[start..end])
     start = end
@@ -350,7 +330,6 @@ fn Sizer.buy(self, network: Network, numbers: [Size], edit sized: [SizedLink]) {
     }
   }
 
-  spec peaked = sized
   needed = erlang.fewest_circuits(List.filled_by(numbers.size, at => {
     Demand { load: sized[at].load, target: network.links[numbers[at]].target }
   }))
@@ -359,9 +338,6 @@ fn Sizer.buy(self, network: Network, numbers: [Size], edit sized: [SizedLink]) {
     invariant every done in 0..at {
       numbers[done] < network.links.size and is_sized(network.links[numbers[done]], sized[done])
     }
-
-    invariant every later in at..sized.size { identical(sized[later], peaked[later]) }
-    invariant are_rows(@loads, network.hours.size, sized, 0)
 
     link = network.links[number]
     sized[at].equipment = equipment.buy(needed[at], link.module_size, link.price)
@@ -389,7 +365,6 @@ fn Sizer.pass_overflow(
   var routes = List<Route>()
   for at in 0..sized.size {
     invariant routes.size == at, are_routes(network, overflow, first, routes)
-    invariant overflow.first == old overflow.first, identical(overflow.added, old overflow.added)
 
     routes.push(overflow.next_route(network))
   }
@@ -397,8 +372,6 @@ fn Sizer.pass_overflow(
   spans = @find_blocking(sized, routes, network.hours.size)
   for at, span in spans {
     invariant every done in 0..at { has_blocking(sized[done], (old sized)[done]) }
-    invariant every later in at..sized.size { identical(sized[later], (old sized)[later]) }
-    invariant overflow.first == old overflow.first, are_routes(network, overflow, first, routes)
     invariant identical(overflow.added, old overflow.added + sized[..at])
 
     (loads, shares) = (@loads[span.start..span.end], @shares[span.start..span.end])
@@ -411,7 +384,6 @@ fn Sizer.pass_overflow(
 
     prove feeding.are_blocking(shares, sized[at].equipment.circuits, loads)
     busiest = find_hour(hours, sized[at].busiest_hour)
-    proof peak_is_kept(sized[at], routes[at].floor, hours, loads, busiest)
     sized[at].blocking = shares[busiest]
     overflow.add(network, routes[at], sized[at], hours, loads, shares)
   }
@@ -451,10 +423,6 @@ fn Sizer.find_blocking(
     (start, quiet) = (end, feeding.quiet_load(link, routes[at].floor))
     end = drop_quiet_hours(edit @loads, edit @hours, at * hour_count, hour_count, start, quiet)
     prove identical(link.hourly, before.loads[at * hour_count..at * hour_count + hour_count])
-    proof later_rows_are_kept(before.loads, @loads, at, sized.size, hour_count)
-    prove every i, span in spans { is_span(span, @hours, @loads, sized[i], routes[i].floor) } by {
-      span_is_kept(span, before, self, sized[i], routes[i].floor)
-    }
 
     spans.push(Span { circuits: link.equipment.circuits, start, end })
   }
@@ -486,23 +454,8 @@ fn drop_quiet_hours(
 
   var end: Int = to
   for hour in 0..count {
+    // So no load is overwritten before it's read.
     invariant to <= end <= to + hour
-    invariant every i in 0..to {
-      identical(loads[i], (old loads)[i]) and hours[i] == (old hours)[i]
-    }
-
-    invariant every i in from + hour..loads.size { identical(loads[i], (old loads)[i]) }
-    invariant every at in to..end {
-      hours[at] < hour
-        and identical(loads[at], hourly[hours[at]])
-        and every i in to..at { hours[i] < hours[at] }
-    }
-
-    invariant every earlier in 0..hour {
-      if hourly[earlier] >= quiet {
-        any at in to..end { hours[at] == earlier }
-      }
-    }
 
     load = loads[from + hour]
     (loads[end], hours[end]) = (load, u32(hour))
@@ -523,8 +476,6 @@ pub simd fn busiest_hour(erlangs: [F64]) -> Size {
     invariant hour % 8 == 0, are_peaks(peaks, erlangs, hour)
 
     for k in 0..8 {
-      invariant are_peaks(peaks, erlangs, hour + k)
-
       peaks[k] = if erlangs[hour + k] > peaks[k] { erlangs[hour + k] } else { peaks[k] }
     }
 

@@ -74,12 +74,6 @@ pub spec fn inverse_from(start: Int, circuits: Int, load: F64) -> F64 {
   (F64(circuits) * (1.0 / load)).mul_add(inverse_from(start, circuits - 1, load), 1.0)
 }
 
-pub proof fn may_start_late(lighter: F64, fewer: Size, start: Size, circuits: Size, load: F64) {
-  require not (load < lighter), fewer <= circuits, start == erlang.late_start(lighter, fewer)
-
-  claim is_blocking(blocking_from(start, circuits, load), circuits, load)
-}
-
 // Even with rounding, another circuit never makes a link miss its target.
 pub proof fn more_circuits_are_enough(few: Int, many: Int, load: F64, target: Target) {
   require few <= many
@@ -145,8 +139,6 @@ proof fn step_rises(ratio: F64, larger_ratio: F64, inverse: F64, larger_inverse:
   require 0.0 <= ratio <= larger_ratio <= 1e30, 1.0 <= inverse <= larger_inverse <= 1e12
 
   claim step(ratio, inverse) <= step(larger_ratio, larger_inverse)
-
-  prove ratio.mul_add(inverse, 1.0) <= larger_ratio.mul_add(larger_inverse, 1.0)
 }
 
 proof fn reciprocal_falls(small: F64, large: F64) {

@@ -67,7 +67,6 @@ pub fn Tiers.new(routes: [Size?]) -> Tiers {
   var first_feeder = List<Size>.filled(end + 1, end), next_feeder = List<Size>.filled(end, end)
   for link in reverse 0..end {
     invariant every fed, first in first_feeder { first >= link and may_feed(routes, first, fed) }
-    invariant are_chained(routes, next_feeder)
 
     next_feeder[link] = replace(edit first_feeder[routes[link] else end], link)
   }
@@ -87,9 +86,7 @@ pub fn Tiers.new(routes: [Size?]) -> Tiers {
     if place == starts[starts.size - 1] { starts.push(links.size) }
     if starts[starts.size - 1] == end { break }
     feeder_starts.push(links.size)
-    spec before = links
     add_chain(edit links, first_feeder[links[place]], next_feeder, routes, links[place])
-    proof feeders_are_new(routes, before, onto, links, place)
     spec onto = extended(onto, links.size, place)
   }
 
@@ -115,7 +112,6 @@ fn add_chain(edit links: List<Size>, first: Size, next: [Size], _routes: [Size?]
   var link = first
   while link < next.size {
     invariant adds_feeders(_routes, old links, links, _fed), may_feed(_routes, link, _fed)
-    invariant every place in old links.size..links.size { links[place] < link }
 
     links.push(link)
     link = next[link]
@@ -133,10 +129,6 @@ pub spec fn Tiers.first_feeder(self, place: Int) -> Int {
 
 pub fn Tiers.has_feeders(self, place: Size) -> Bool {
   claim result == @onto.has(place)
-
-  prove if place + 1 < @feeder_starts.size and @feeder_starts[place] < @feeder_starts[place + 1] {
-    @onto[@feeder_starts[place]] == place
-  }
 
   place + 1 < @feeder_starts.size and @feeder_starts[place] < @feeder_starts[place + 1]
 }

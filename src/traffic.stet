@@ -93,11 +93,7 @@ pub simd fn Traffic.add_hundredths(edit self, hundredths: [u32]) -> Location {
   }
 
   var bits: u32 = 0
-  for hour, count in hundredths {
-    invariant every earlier in 0..hour { hundredths[earlier] <= bits }
-
-    bits |= count
-  }
+  for count in hundredths { bits |= count }
 
   if bits <= u16.max_value() { return @add_packed(hundredths) }
   @add_floats(hundredths.map(count => F64(count) / 100.0))

@@ -73,18 +73,6 @@ spec fn have_reached(
   }
 }
 
-proof fn lanes_answer(
-  offered: [F64; lanes],
-  found: [F64; lanes],
-  run: Run,
-  loads: [F64],
-  spans: [Span],
-) {
-  require has_run(offered, run, loads, spans), has_blocking(offered, found, run)
-
-  claim has_answers(found, run, loads, spans)
-}
-
 proof fn all_are_found(given: [Span], sorted: [Span], loads: [F64], shares: [F64]) {
   require is_permutation(sorted, given)
   require every span in sorted {
@@ -94,7 +82,4 @@ proof fn all_are_found(given: [Span], sorted: [Span], loads: [F64], shares: [F64
   claim if are_in_order(given) {
     every span in given { is_found(span, loads, shares) }
   }
-
-  prove every span in given { sorted.has(span) }
-  prove every span in sorted { given.has(span) }
 }

@@ -76,12 +76,6 @@ spec fn has_added(
     }
 }
 
-proof fn places_rise(feeding: Feeding, network: Network) {
-  require feeding.is_valid(network), feeding.next < network.links.size
-
-  claim every link in feeding.fed { link.place <= network.tiers.onto[feeding.next] }
-}
-
 proof fn new_link_is_fed(feeding: Feeding, network: Network, place: Size, loads: [F64]) {
   require feeding.is_valid(network), not is_listed(feeding.fed, place)
   require place < network.links.size, network.is_traffic(network.tiers.links[place], loads)
@@ -90,7 +84,6 @@ proof fn new_link_is_fed(feeding: Feeding, network: Network, place: Size, loads:
 
   feeder = max(network.tiers.first_feeder(place), feeding.first)
   prove feeder >= feeding.next or network.tiers.onto[feeder] != place
-  prove feeding.feeders(network, place).size == 0
 }
 
 proof fn feeders_grow(
@@ -133,24 +126,12 @@ proof fn feeder_is_added(
   claim has_overflow(network, link.place, earlier + [feeder], after),
     is_floor(link.least_traffic, after)
 
-  unfold has_overflow(network, link.place, earlier, link.loads)
-  unfold is_floor(link.least_traffic, link.loads)
-  unfold are_busy_hours(hours, loads, feeder.hourly, quiet_load(feeder, link.least_traffic))
   prove every hour, load in after {
     is_added(link.loads[hour], load, feeder, hour) and not (load < link.least_traffic)
   } by {
     if hours.find_where(kept => kept == hour) is some(at) {
       hour_is_added(link.loads[hour], link.least_traffic, feeder, hour, shares[at])
-    } else {
-      hour_is_skipped(link.loads[hour], link.least_traffic, feeder, hour)
     }
-  }
-
-  number = network.tiers.links[link.place]
-  prove every hour, load in after {
-    is_sum(load, network.erlangs(number, hour), earlier + [feeder], hour)
-  } by {
-    sum_grows(link.loads[hour], load, network.erlangs(number, hour), earlier, feeder, hour)
   }
 }
 
@@ -160,36 +141,4 @@ proof fn hour_is_added(before: F64, floor: F64, feeder: SizedLink, hour: Int, sh
 
   spec after = before + erlang.overflow(feeder.hourly[hour], share)
   claim is_added(before, after, feeder, hour), not (after < floor)
-
-  sum_keeps_floor(before, erlang.overflow(feeder.hourly[hour], share), floor)
-}
-
-proof fn sum_keeps_floor(load: F64, more: F64, floor: F64) {
-  require not (load < floor), more >= 0.0
-
-  claim not (load + more < floor)
-}
-
-proof fn hour_is_skipped(before: F64, floor: F64, feeder: SizedLink, hour: Int) {
-  require 0 <= hour < feeder.hourly.size, not (before < floor)
-  require not (feeder.hourly[hour] >= quiet_load(feeder, floor)), not feeder.load.is_nan()
-
-  claim is_added(before, before, feeder, hour)
-
-  prove not (feeder.hourly[hour] >= erlang.quiet_load(feeder.equipment.circuits, floor))
-}
-
-proof fn sum_grows(
-  before: F64,
-  after: F64,
-  own: F64,
-  earlier: [SizedLink],
-  feeder: SizedLink,
-  hour: Int,
-) {
-  require is_sum(before, own, earlier, hour), is_added(before, after, feeder, hour)
-
-  claim is_sum(after, own, earlier + [feeder], hour)
-
-  prove identical((earlier + [feeder])[..earlier.size], earlier)
 }

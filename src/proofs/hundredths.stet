@@ -129,13 +129,7 @@ proof fn one_bit_is_cleared(mask: u64) {
   claim masks.clear_first_set_bit(mask).count_ones() == max(mask.count_ones() - 1, 0)
 }
 
-proof fn shift_drops_bits(mask: u64, count: Int) {
-  require 0 <= count < 64
-
-  claim every k in 0..64 { has_bit(mask >> count, k) == has_bit(mask, k + count) }
-}
-
-pub proof fn cell_ends_at(text: [u8], from: Int, end: Int) {
+proof fn cell_ends_at(text: [u8], from: Int, end: Int) {
   require 0 <= from <= end <= text.size, end == text.size or text[end] == ','
   require every i in from..end { text[i] != ',' }
   decreases end - from
@@ -145,24 +139,12 @@ pub proof fn cell_ends_at(text: [u8], from: Int, end: Int) {
   if from < end { cell_ends_at(text, from + 1, end) }
 }
 
-proof fn block_starts(text: [u8], start: Int, at: Int, cell: Int, commas: u64) {
-  require is_in_cell(text, start, at, cell)
-  require every k in 0..64 { has_bit(commas, k) == (text.get(at + k) == ',') }
-
-  claim are_left(text, start, at, cell, commas)
-}
-
 proof fn comma_ends_cell(text: [u8], start: Int, at: Int, cell: Int, commas: u64) {
   require are_left(text, start, at, cell, commas), commas != 0
 
   spec end = at + masks.first_set_bit(commas)
   claim 8 <= end < text.size and is_word(text, start, cell, text.load_be64(end - 8))
   claim are_left(text, start, at, cell + 1, masks.clear_first_set_bit(commas))
-
-  unfold are_left(text, start, at, cell, commas)
-  prove every i in max(at, cell_start(text, start, cell))..end {
-    not has_bit(commas, i - at) and text[i] != ','
-  }
 
   cell_ends_at(text, cell_start(text, start, cell), end)
 }
@@ -172,11 +154,6 @@ proof fn block_ends(text: [u8], start: Int, at: Int, cell: Int) {
 
   spec end = min(at + block_bytes, text.size)
   claim is_in_cell(text, start, end, cell)
-
-  unfold are_left(text, start, at, cell, 0)
-  prove every i in max(at, cell_start(text, start, cell))..end {
-    not has_bit(0, i - at) and text[i] != ','
-  }
 }
 
 proof fn text_ends_cell(text: [u8], start: Int, cell: Int) {
@@ -184,8 +161,6 @@ proof fn text_ends_cell(text: [u8], start: Int, cell: Int) {
 
   claim is_word(text, start, cell, text.load_be64(text.size - 8))
   claim cell_start(text, start, cell + 1) == text.size + 1
-
-  cell_ends_at(text, cell_start(text, start, cell), text.size)
 }
 
 proof fn cell_is_between_commas(text: [u8], from: Int) {
@@ -205,12 +180,6 @@ spec fn has_bytes(word: u64, text: [u8], end: Int, count: Int) -> Bool {
     and every back in 0..count { byte(word, back) == text[end - 1 - back] }
 }
 
-proof fn word_has_bytes(text: [u8], end: Int) {
-  require 8 <= end <= text.size
-
-  claim has_bytes(text.load_be64(end - 8), text, end, 8)
-}
-
 proof fn shifts_keep_bytes(word: u64) {
   claim every back in 0..5 { byte(word >> 16, back) == byte(word, back + 2) } by bits
   claim every back in 0..5 { byte(word >> 24, back) == byte(word, back + 3) } by bits
@@ -225,18 +194,6 @@ proof fn whole_is_number(word: u64, text: [u8], from: Int, end: Int) {
   require 0 < from <= end, text[from - 1] == ',', every i in from..end { text[i] != ',' }
 
   claim number(text, from, end) == Int(whole(word))
-
-  prove byte(word, 0) == text[end - 1],
-    byte(word, 1) == text[end - 2],
-    byte(word, 2) == text[end - 3],
-    byte(word, 3) == text[end - 4],
-    byte(word, 4) == text[end - 5]
-
-  digit_has_value(byte(word, 0))
-  digit_has_value(byte(word, 1))
-  digit_has_value(byte(word, 2))
-  digit_has_value(byte(word, 3))
-  unfold number(text, from, end) 4
 }
 
 proof fn word_is_read(word: u64, value: u32, text: [u8], from: Int) {
@@ -254,13 +211,10 @@ proof fn word_is_read(word: u64, value: u32, text: [u8], from: Int) {
     byte(word, 2) == text[end - 3]
   digit_has_value(byte(word, 0))
   digit_has_value(byte(word, 1))
-  unfold plain_value(text, from)
   if ends_in_two_places(word) {
     whole_is_number(word >> 24, text, from, end - 3)
   } else if ends_in_one_place(word) {
     whole_is_number(word >> 16, text, from, end - 2)
-  } else {
-    whole_is_number(word, text, from, end)
   }
 }
 
@@ -270,12 +224,6 @@ proof fn cell_is_read(text: [u8], start: Int, cell: Int, word: u64, value: u32) 
   spec from = cell_start(text, start, cell)
   claim plain_value(text, from) == Int(value)
 
-  unfold is_word(text, start, cell, word)
-  if cell > 0 {
-    cell_is_between_commas(text, cell_start(text, start, cell - 1))
-  }
-
-  word_has_bytes(text, cell_end(text, from))
   word_is_read(word, value, text, from)
 }
 

@@ -19,12 +19,6 @@ proof fn modules_are_fewest(link: Link, sized: SizedLink, needed: Size) {
   claim is_sized(link, sized)
 
   recurrence.more_circuits_are_enough(needed, bought.circuits, sized.load, link.target)
-  recurrence.more_circuits_are_enough(
-    bought.circuits - link.module_size,
-    needed - 1,
-    sized.load,
-    link.target,
-  )
   prove every load in sized.hourly { is_enough(bought.circuits, load, link.target) } by {
     recurrence.lighter_load_is_served(bought.circuits, load, sized.load, link.target)
   }
@@ -125,40 +119,7 @@ proof fn earlier_rows_are_kept(before: [F64], after: [F64], at: Size, hour_count
 
   claim every i in 0..at {
     identical(row(after, i, hour_count), row(before, i, hour_count))
-  } by {
-    mul_monotonic(i + 1, at, hour_count)
   }
-}
-
-proof fn later_rows_are_kept(before: [F64], after: [F64], at: Size, end: Size, hour_count: Size) {
-  require after.size == before.size
-  require every i in at * hour_count + hour_count..after.size { identical(after[i], before[i]) }
-
-  claim every i in at + 1..end {
-    identical(row(after, i, hour_count), row(before, i, hour_count))
-  } by {
-    mul_monotonic(at + 1, i, hour_count)
-  }
-}
-
-proof fn span_is_kept(span: Span, before: Sizer, after: Sizer, link: SizedLink, floor: F64) {
-  require is_span(span, before.hours, before.loads, link, floor)
-  require after.loads.size == before.loads.size, after.hours.size == before.hours.size
-  require every i in 0..span.end {
-    identical(after.loads[i], before.loads[i]) and after.hours[i] == before.hours[i]
-  }
-
-  claim is_span(span, after.hours, after.loads, link, floor)
-
-  prove identical(after.loads[span.start..span.end], before.loads[span.start..span.end])
-  prove identical(after.hours[span.start..span.end], before.hours[span.start..span.end])
-}
-
-proof fn peak_is_kept(link: SizedLink, floor: F64, hours: [u32], loads: [F64], at: Size) {
-  require has_peak(link), are_busy_hours(hours, loads, link.hourly, feeding.quiet_load(link, floor))
-  require at < hours.size, hours[at] == link.busiest_hour
-
-  claim at < loads.size and identical(loads[at], link.load)
 }
 
 proof fn batch_is_done(
@@ -175,28 +136,6 @@ proof fn batch_is_done(
   require batch.size == bought.size, every at, link in batch { has_blocking(link, bought[at]) }
 
   claim are_done(network, settled_loads, first, earlier + batch)
-
-  prove every at, link in batch {
-    is_done(network, settled_loads, first + earlier.size + at, link)
-  } by {
-    blocking_keeps_size(
-      network.links[network.tiers.links[first + earlier.size + at]],
-      bought[at],
-      link,
-    )
-  }
-}
-
-proof fn blocking_keeps_size(link: Link, bought: SizedLink, sized: SizedLink) {
-  require is_sized(link, bought), has_blocking(sized, bought)
-
-  claim is_sized(link, sized)
-}
-
-proof fn family_is_not_cut(network: Network, at: Int, place: Size) {
-  require is_cut(network, at)
-
-  claim at <= network.tiers.first_feeder(place) or network.tiers.first_feeder(place + 1) <= at
 }
 
 proof fn part_is_fed(network: Network, overflow: Feeding) {
@@ -204,12 +143,6 @@ proof fn part_is_fed(network: Network, overflow: Feeding) {
   require is_cut(network, overflow.first), is_cut(network, overflow.next)
 
   claim are_fed(network, overflow.first, overflow.added, overflow.fed)
-
-  prove every link in overflow.fed { is_fed(network, overflow.first, overflow.added, link) } by {
-    family_is_not_cut(network, overflow.first, link.place)
-    family_is_not_cut(network, overflow.next, link.place)
-    unfold overflow.feeders(network, link.place)
-  }
 }
 
 // The places from `start` up to `end` are sized, and `fed` has all that they overflow onto.
@@ -285,30 +218,6 @@ spec fn is_saved_from(
   }
 }
 
-proof fn part_joins(
-  network: Network,
-  settled_loads: [List<F64>],
-  links: [SizedLink],
-  start: Int,
-  middle: Int,
-  end: Int,
-  fed: [FedLink],
-  more: [FedLink],
-) {
-  require is_range_done(network, settled_loads, links, start, middle, fed),
-    middle <= end <= links.size
-  require are_done(network, settled_loads, middle, links[middle..end])
-  require are_fed(network, middle, links[middle..end], more)
-
-  claim is_range_done(network, settled_loads, links, start, end, fed + more)
-
-  unfold are_fed(network, middle, links[middle..end], more)
-  prove every link in more { is_fed_from(network, links, start, end, link) }
-  prove every place in middle..end {
-    is_done(network, settled_loads, place, links[middle..end][place - middle])
-  }
-}
-
 proof fn settled_is_kept(
   network: Network,
   before: [SizedLink],
@@ -324,9 +233,6 @@ proof fn settled_is_kept(
   claim if from <= start and is_settled(network, before, place, loads) {
     is_settled(network, after, place, loads)
   }
-
-  end = network.tiers.first_feeder(place + 1)
-  prove if from <= start <= end <= after.size { identical(after[start..end], before[start..end]) }
 }
 
 proof fn own_traffic_is_settled(network: Network, links: [SizedLink], place: Int, loads: [F64]) {
@@ -340,7 +246,6 @@ proof fn own_traffic_is_settled(network: Network, links: [SizedLink], place: Int
   }
 
   (start, end) = (network.tiers.first_feeder(place), network.tiers.first_feeder(place + 1))
-  prove if start < end { network.tiers.onto[start] == place }
   prove if end < start { network.tiers.onto[end] > place }
 }
 

@@ -24,20 +24,3 @@ spec fn has_searched(demand: Demand, n: Int, inverse: F64, unmet: Int, count: In
     and identical(recurrence.limited(inverse), inverse_blocking(n, demand.load))
     and not is_enough(n - 1, demand.load, demand.target)
 }
-
-proof fn search_goes_on(
-  demand: Demand,
-  per_erlang: F64,
-  goal: F64,
-  n: Size,
-  inverse: F64,
-  unmet: Int,
-  count: Int,
-) {
-  require n > 0, is_set_up(demand, per_erlang, goal)
-  require has_searched(demand, n - 1, inverse, unmet, count)
-
-  spec still_unmet = if inverse < goal { unmet } else { 0 }
-  spec next = add_circuit(inverse, F64(n), per_erlang)
-  claim has_searched(demand, n, next, still_unmet, count + still_unmet)
-}

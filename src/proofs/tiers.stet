@@ -47,16 +47,6 @@ spec fn extended(onto: [Int], size: Int, fed: Int) -> [Int] {
   range_list(0, size).map(i => onto.get(i) else fed)
 }
 
-proof fn feeders_are_new(routes: [Size?], before: [Size], onto: [Int], after: [Size], place: Int) {
-  require 0 <= place < before.size, onto.size == before.size, every fed in onto { fed < place }
-  require follow_routes(before, onto, routes), are_distinct(before)
-  require adds_feeders(routes, before, after, before[place])
-
-  claim are_distinct(after), follow_routes(after, extended(onto, after.size, place), routes)
-
-  prove every link in before { not may_feed(routes, link, before[place]) }
-}
-
 proof fn has_every_link(links: [Size], count: Size) {
   require are_distinct(links), links.size >= count, every link in links { link < count }
 
