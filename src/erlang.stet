@@ -20,7 +20,7 @@ const lanes = rows * row_lanes
 const fade = 55.0
 
 // A search has more to keep in registers, so it takes fewer lanes.
-const search_lanes = 32
+const search_lanes = 16
 
 // How many circuits a search adds before it looks whether it's done.
 const steps_per_test = 8
