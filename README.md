@@ -87,7 +87,7 @@ These hold whenever the program makes a plan. That it makes one for every valid 
 
 - Each link in the plan meets its target in every hour, the quiet ones too, and would miss it in its busiest hour with one module fewer. That's judged by a plain recurrence (src/recurrence.stet), which takes one link and hour at a time from the first circuit, in floats, and allows the target one part in 10^12. It rounds a load or a blocking below 10^-12 up to that. Its agreement with the textbook formula is only tested.
 - The load that a link is sized for is its own traffic plus the overflow of each link that overflows onto it, counted once, at that link's size in the plan. This stops at two shortcuts: overflow comes from a late start, and is left out in hours that `quiet_load` calls quiet. That those change nothing is only tested.
-- Each SIMD lane gives just what the recurrence gives for one load, from the same start, and in sizing its answer gets back to the right link and hour.
+- Each SIMD lane of the recurrence gives just what the plain one does for one load, from the same start, and in sizing its answer gets back to the right link and hour.
 - A link's circuits are whole modules of its own size, and cost exactly their number times its own price. The total cost is the sum. A link's busiest hour is the first with the most load.
 - No network that's accepted has an overflow loop, and a loop that's found is a real one. Every link has just one place in the plan. Reading the routes from the file, and naming the loop's links, are only tested.
 - If the fast reader takes a row, each hour gets the number in its own cell. Traffic reads back as it was stored, packed or not, even after pieces of the file are joined. Turning 16 bits into erlangs isn't proved to be a division by 100, but a test tries all 65,536 values. Cutting the file into rows, and handing them on to the network, are only tested.

@@ -63,6 +63,7 @@ pub fn find_blocking(loads: [F64], take spans: List<Span>, edit shares: [F64]) {
         }
       }
 
+      // No load is passed over when a span is cut between blocks.
       invariant every i in span.start..start { is_under_way(block.runs, loads, spans, shares, i) }
 
       end = min(span.end, start + lanes - block.filled)

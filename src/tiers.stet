@@ -81,6 +81,8 @@ pub fn Tiers.new(routes: [Size?]) -> Tiers {
     invariant feeder_starts.size == place, are_families(feeder_starts, onto)
     invariant starts.size > 0, starts[0] == 0, place <= starts[starts.size - 1] <= links.size
     invariant every tier in 0..starts.size - 1 { starts[tier] < place }
+
+    // Each tier so far is just the feeders of the one before.
     invariant are_rising(starts), are_tiers(starts, onto)
 
     if place == starts[starts.size - 1] { starts.push(links.size) }

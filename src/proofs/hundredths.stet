@@ -180,11 +180,6 @@ spec fn has_bytes(word: u64, text: [u8], end: Int, count: Int) -> Bool {
     and every back in 0..count { byte(word, back) == text[end - 1 - back] }
 }
 
-proof fn shifts_keep_bytes(word: u64) {
-  claim every back in 0..5 { byte(word >> 16, back) == byte(word, back + 2) } by bits
-  claim every back in 0..5 { byte(word >> 24, back) == byte(word, back + 3) } by bits
-}
-
 proof fn digit_has_value(code: u64) {
   claim if is_digit(code) { digit(code) + 0x30 == code }
 }
@@ -205,7 +200,6 @@ proof fn word_is_read(word: u64, value: u32, text: [u8], from: Int) {
 
   end = cell_end(text, from)
   cell_is_between_commas(text, from)
-  shifts_keep_bytes(word)
   prove byte(word, 0) == text[end - 1],
     byte(word, 1) == text[end - 2],
     byte(word, 2) == text[end - 3]
