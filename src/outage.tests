@@ -1,4 +1,5 @@
 import ./exhaustive
+import ./input
 import ./plain
 import ./plan { dimension }
 import ./samples
@@ -46,6 +47,17 @@ test "a link with circuits to spare absorbs the surge" {
 test "losing an unused link changes nothing" {
   expect outages_of(["a,b,1,1,,0,0", "b,,1,1,,0,0"])
     .all(outage => { outage.total_lost == 0.0 and outage.links_over_target == 0 })
+}
+
+test "a surge that's smaller than the recurrence's rounding loses nothing" {
+  // On these circuits, a late start leaves the last bit of the heavier load's blocking too high.
+  // With the surge, that load shares a block of lanes with lighter ones, and so starts earlier.
+  hours = List.filled_by(33, hour => "h{hour}").join(",")
+  rows = "a,hub,1,1,{",2e-11".repeat(33)}\nhub,,298400,1,0.05{",300000".repeat(31)}"
+  network =
+    input.parse("link,overflow,module,price,target,{hours}\n{rows},307222.7941,307222.7941", 0.01)
+
+  expect each_link(network, dimension(network)).by_place[1] == Outage { lost_link: 0 }
 }
 
 fn carried_by_all(circuits: [Int], loads: [List<F64>], hour: Size) -> F64 {
