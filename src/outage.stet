@@ -123,6 +123,10 @@ data Wave { outage: Size, link: Size, start: Size, end: Size }
 // followed through.
 data Surge { hour: Size, erlangs: F64, hops: Size }
 
+spec fn none_is_negative(surges: [Surge]) -> Bool {
+  every surge in surges { not (surge.erlangs < 0.0) }
+}
+
 // Fills in a batch of blank outages, by moving all their surges a hop at a time.
 fn follow(network: Network, plan: Plan, edit outages: [Outage], precision: Precision) {
   var waves = List<Wave>(), surges = List<Surge>()
@@ -222,6 +226,9 @@ fn pass_links(
   edit surges: [Surge],
   edit outages: [Outage],
 ) {
+  // More traffic never makes a link overflow less.
+  claim if none_is_negative(old surges) { none_is_negative(surges) }
+
   // A link's span has its load with each surge, and then its usual load in each of their hours.
   var loads = List.filled(2 * surges.size, 0.0), spans = List<Span>(), end: Size = 0
   var usual_lanes = List<Size>.filled(surges.size, 0)
