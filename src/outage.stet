@@ -262,8 +262,11 @@ fn pass_links(
       var worst = 0.0
       for surge in wave.start..wave.end {
         usual = usual_lanes[surge]
-        surges[surge].erlangs =
+        extra =
           erlang.overflow(loads[lane], shares[lane]) - erlang.overflow(loads[usual], shares[usual])
+
+        // The two lanes may have had different late starts, which can change a share's last bit.
+        surges[surge].erlangs = max(extra, 0.0)
         surges[surge].hops -= 1
         worst = if shares[lane] > worst { shares[lane] } else { worst }
         lane += 1
