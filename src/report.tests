@@ -38,6 +38,11 @@ test "outages are listed worst first, and marked if overflow has any part in the
   ]
 }
 
+test "the network's busiest hour is the first of those that tie" {
+  report = report_on(["a,,1,5,,0.3,0.1", "b,,1,5,,0,0.2"])
+  expect rows_for(report, "Busiest") == ["Busiest hour am, with 0.30 erlangs"]
+}
+
 test "blocking is shown to as many places as the strictest target" {
   expect rows_for(report_on(["a,,1,0,0.000000001,1,0"]), "a")[0]
     == "a - 12 x 1 12 0.00 am 1.00 0.0000001% 0.0000001%"
