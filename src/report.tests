@@ -1,3 +1,4 @@
+import random
 import ./exhaustive
 import ./outage { each_link }
 import ./plan { dimension }
@@ -41,6 +42,28 @@ test "outages are listed worst first, and marked if overflow has any part in the
 test "the network's busiest hour is the first of those that tie" {
   report = report_on(["a,,1,5,,0.3,0.1", "b,,1,5,,0,0.2"])
   expect rows_for(report, "Busiest") == ["Busiest hour am, with 0.30 erlangs"]
+}
+
+type Erlangs = Decimal(2)
+
+test "it and its traffic are those that adding up in decimal gives" (seed: u64, pairs: u8) {
+  var rng = random.new(seed), rows = List<Text>(), total: Erlangs = 0
+  most = 10.pow(1 + rng.below(11))
+
+  // Each pair of links shares out the same traffic in both hours, but not in the same way.
+  for pair in 0..8 * Int(pairs) {
+    both = Erlangs.units(rng.below(most))
+    (am, pm) = (Erlangs.units(rng.below(both.units + 1)), Erlangs.units(rng.below(both.units + 1)))
+    rows.push("a{pair},,1,1,,{am},{pm}\nb{pair},,1,1,,{both - am},{both - pm}")
+    total += both
+  }
+
+  for (last, hour) in [("0.01,0.01", "am"), ("0.01,0", "am"), ("0,0.01", "pm")] {
+    network = samples.of_rows([rows.join("\n"), "last,,1,1,,{last}"])
+    unsized = Plan { links: [], settled_loads: [], cost: 0 }
+    expect rows_for(summary(network, network.total_traffic(), unsized), "Busiest")
+      == ["Busiest hour {hour}, with {total + 0.01} erlangs"]
+  }
 }
 
 test "blocking is shown to as many places as the strictest target" {
