@@ -20,7 +20,7 @@
 ## Other rules
 - Blocking that's within one part in 10^12 of the target meets it, so that rounding never buys a module at an exact tie.
 - A link that's never offered a call gets no circuits. One that's offered any overflow, however little, gets at least one module.
-- A link's busiest hour is the one with the most load, including overflow. The network's is the one with the most of the links' own traffic. The first hour wins a tie.
+- A link's busiest hour is the one with the most load, including overflow. The network's is the one with the most of the links' own traffic. The first hour wins a tie, and the network's totals tie if they're within one part in 10^15.
 - An outage's worst hour is the first of those that tie, and its worst hit link is the first on the overflow route of those that tie.
 - Sizes are listed in the input's order, and so are losses that tie.
 - Blocking is shown as a percentage with 3 decimal places, or with as many as the longest target has.

@@ -146,13 +146,16 @@ fn cost(network: Network, usual: Settled, i: Int) -> Money {
 }
 
 fn summary(network: Network, usual: Settled) -> Text {
-  var offered = List.filled(network.hours.size, 0.0), total: Money = 0
+  var sums = List.filled(network.hours.size, math.ExactSum.new()), total: Money = 0
   for i in 0..network.links.size {
-    for hour, erlangs in network.traffic(i) { offered[hour] += erlangs }
+    for hour, erlangs in network.traffic(i) { sums[hour].add(erlangs) }
     total += cost(network, usual, i)
   }
 
-  busiest = "{network.hours[peak_hour(offered)]}, with {peak(offered).to_fixed(2)} erlangs"
+  offered = sums.map(sum => sum.value())
+  first = offered.find_where(erlangs => peak(offered) - erlangs <= 1e-15 * peak(offered))
+    else panic("some hour has the peak")
+  busiest = "{network.hours[first]}, with {offered[first].to_fixed(2)} erlangs"
   unicode.format_table(
     [
       ["Links", network.links.size.with_commas()],

@@ -108,12 +108,18 @@ pub fn Network.traffic(self, link: Size) -> List<F64> {
   erlangs
 }
 
-// All the links' own traffic in each hour.
+// All the links' own traffic in each hour. This is Kahan's sum, so however many links there are, a
+// total is within 4 parts in 10^16 of what the cells add up to.
 pub simd fn Network.total_traffic(self) -> List<F64> {
   var total = List.filled(@hours.size, 0.0), erlangs = List.filled(@hours.size, 0.0)
+  var excess = List.filled(@hours.size, 0.0)
   for link in 0..@links.size {
     @copy_traffic(link, edit erlangs)
-    for hour, edit sum in total { sum += erlangs[hour] }
+    for hour, edit sum in total {
+      more = erlangs[hour] - excess[hour]
+      rounded = sum + more
+      (sum, excess[hour]) = (rounded, (rounded - sum) - more)
+    }
   }
 
   total

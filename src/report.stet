@@ -9,6 +9,9 @@ import ./plan { Plan, busiest_hour }
 
 const rows_per_piece = 1024
 
+// Hours whose cells add up to the same total can differ by up to this share as floats.
+const total_rounding = 1e-15
+
 const approximation_note = """
   ~ Overflow figures are approximate, and so are the sizes and costs that follow from them.
     Overflow is treated as random traffic, but it comes in bursts, so expect more blocking on
@@ -87,7 +90,7 @@ pub fn Report.bytes(self, piece: Piece) -> List<u8> {
 }
 
 fn summary(network: Network, offered: [F64], plan: Plan) -> Text {
-  busiest = busiest_hour(offered)
+  busiest = busiest_total(offered)
   unicode.format_table(
     [
       ["Links", network.links.size.with_commas()],
@@ -97,6 +100,12 @@ fn summary(network: Network, offered: [F64], plan: Plan) -> Text {
     ],
     [],
   )
+}
+
+// Returns the first hour whose total is the greatest, but for rounding.
+fn busiest_total(offered: [F64]) -> Size {
+  least_tie = offered[busiest_hour(offered)] * (1.0 - total_rounding)
+  offered.find_where(total => total >= least_tie) else panic("the greatest ties with itself")
 }
 
 // Measures a table, and cuts it into pieces.
