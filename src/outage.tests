@@ -40,6 +40,15 @@ test "the worst hour is the first of those that tie" {
   expect outages.all(outage => outage.worst_hour == 0 and outage.worst_hour_lost > 0.0)
 }
 
+test "links with the same traffic in different hours tie, and keep the input's order" {
+  orders = ["1,4,5", "1,5,4", "4,1,5", "4,5,1", "5,1,4", "5,4,1"]
+  rows = List.filled_by(orders.size, i => "{i},,1,1,,{orders[i]}").join("\n")
+  network = input.parse("link,overflow,module,price,target,x,y,z\n{rows}", 0.01)
+  outages = each_link(network, dimension(network))
+  listed = outages.worst_first.map(place => Int(outages.by_place[place].lost_link))
+  expect listed == [0, 1, 2, 3, 4, 5]
+}
+
 test "a link with circuits to spare absorbs the surge" {
   expect outages_of(["a,b,1,1,,1,1", "b,c,120,1,,0,0", "c,,1,1,,5,5"])[0] == Outage { lost_link: 0 }
 }
