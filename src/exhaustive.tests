@@ -197,7 +197,7 @@ fn losses(network: Network, usual: Settled) -> Text {
   ]
   places = percent_places(network)
   all = List.filled_by(network.links.size, i => lose(network, usual, i))
-  for i in List.filled_by(all.size, i => i).sorted_by(i => -math.sum(all[i].extra)) {
+  for i in List.filled_by(all.size, i => i).sorted_by(i => -math.exact_sum(all[i].extra)) {
     (extra, overloads) = (all[i].extra, all[i].overloads)
     mark = if network.links[i].overflow is not none or takes_overflow(network, i) {
       "~"
@@ -209,7 +209,7 @@ fn losses(network: Network, usual: Settled) -> Text {
     worst = worst_first.first()
     rows.push([
       network.names.get(i),
-      "{mark}{math.sum(extra).to_fixed(2)}",
+      "{mark}{math.exact_sum(extra).to_fixed(2)}",
       if peak(extra) > 0.0 { network.hours[peak_hour(extra)] } else { "-" },
       "{mark}{peak(extra).to_fixed(2)}",
       "{overloads.size}",

@@ -195,11 +195,11 @@ fn move_on(
   edit surges: List<Surge>,
   edit outages: [Outage],
 ) {
-  var hourly = List.filled(network.hours.size, 0.0), waves_kept = 0, surges_kept: Size = 0
+  var waves_kept = 0, surges_kept: Size = 0
   for at in 0..waves.size {
     wave = waves[at]
     link = network.links[wave.link].overflow else {
-      outages[wave.outage].lose(surges[wave.start..wave.end], edit hourly)
+      outages[wave.outage].lose(surges[wave.start..wave.end])
       continue
     }
 
@@ -279,21 +279,21 @@ fn pass_links(
   }
 }
 
-// Counts these surges as lost. `hourly` has a 0 for each hour, before and after. Adding up in it
-// gives the same total whichever empty hours are left out.
-fn Outage.lose(edit self, surges: [Surge], edit hourly: [F64]) {
+// Counts these surges as lost. The total is rounded once, so the order of the hours can't change
+// it.
+fn Outage.lose(edit self, surges: [Surge]) {
+  var total = math.ExactSum.new()
   for surge in surges {
-    hourly[surge.hour] = surge.erlangs
+    total.add(surge.erlangs)
     if surge.erlangs > @worst_hour_lost {
       (@worst_hour, @worst_hour_lost) = (u32(surge.hour), surge.erlangs)
     }
   }
 
-  @total_lost = math.sum(hourly)
-  for surge in surges { hourly[surge.hour] = 0.0 }
+  @total_lost = total.value()
 
   // However small the other hours are, they could tip the sum's rounding.
-  if @shortfall > 0.0 { @shortfall += @total_lost * F64(hourly.size) * F64.epsilon() }
+  if @shortfall > 0.0 { @shortfall += 2.0 * F64.epsilon() * @total_lost }
 }
 
 fn Outage.add_overload(edit self, link: Size, blocking: F64) {

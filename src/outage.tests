@@ -114,7 +114,7 @@ fn expect_plain_outage(network: Network, usual: plain.Settled, outage: Outage, h
     expect hourly[hour] >= 0.0 and hourly[hour].is_near(erlangs, 1e-9)
   }
 
-  expect outage.total_lost == math.sum(hourly)
+  expect outage.total_lost == math.exact_sum(hourly)
     and outage.worst_hour_lost == hourly[outage.worst_hour]
   expect 0.0 <= outage.worst_hour_lost <= outage.total_lost
   expect outage.total_lost.is_near(lost.sum(), 1e-9)
@@ -195,10 +195,10 @@ test "a total isn't clear if its shortfall is large, or could change how it's ro
 test "a shortfall allows for a tiny hour that would tip the total's rounding" {
   (big, half_bit) = (each(0..3), F64.epsilon() / 2.0)
   small = (big + each(1, 2)) % 3
-  var outage = Outage { lost_link: 0, shortfall: 1e-25 }, hourly = [0.0; 3], all = [1e-25; 3]
+  var outage = Outage { lost_link: 0, shortfall: 1e-25 }, all = [1e-25; 3]
   (all[big], all[small]) = (1.0, half_bit)
-  outage.lose([big, small].map(hour => Surge { hour, erlangs: all[hour], hops: 0 }), edit hourly)
-  expect outage.total_lost <= math.sum(all) <= outage.most_lost()
+  outage.lose([big, small].map(hour => Surge { hour, erlangs: all[hour], hops: 0 }))
+  expect outage.total_lost <= math.exact_sum(all) <= outage.most_lost()
 }
 
 test "totals that could overtake or be overtaken are close calls, unless all are exact" {
