@@ -75,10 +75,11 @@ On four cores, for the whole run:
 
 A chain's time grows with the square of its length if every loss is felt to its end. A file is read in pieces, on all cores. Input from a pipe is first read whole, and a file with a line break in a cell is read whole and on one core.
 
-The calculation takes three shortcuts:
+The calculation takes four shortcuts:
 - The recurrence starts far enough below a load that its start is forgotten, to 24 digits (src/erlang.stet).
 - Sizing skips a quiet hour if its overflow is too small to change a bit of the load that it joins (`quiet_load` in src/erlang.stet).
 - An outage is followed only in the hours that cheap bounds pick (src/screen.stet), and in more if the rest could change a figure or the order of the table (src/outage.stet).
+- An outage skips the recurrence for a load whose blocking is too small for a float (`unblocked_load` in src/erlang.stet).
 
 ## How far to trust it
 **Proved**

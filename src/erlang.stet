@@ -265,6 +265,12 @@ const decays: List<F64> = List.filled_by(decay_steps, step => {
   r - 1.0 - r.ln()
 })
 
+// Returns a load below which these circuits' blocking is too small for a float, and so is 0. It's
+// negative unless they're many.
+//
+// With x circuits more than erlangs, 1/B is over e^(x^2 / 2N), and no float reaches e^(38^2 / 2).
+pub fn unblocked_load(circuits: Size) -> F64 { F64(circuits) - 38.0 * F64(circuits).sqrt() }
+
 // A load in erlangs, and the blocking that's acceptable at it.
 pub data Demand { load: F64, target: Target }
 

@@ -129,6 +129,16 @@ test "so does a quiet load on links of up to ten billion circuits" (seed: u64) {
 
 expect 400.0 < quiet_load(600, 20.0) < 430.0
 
+test "the recurrence gives 0 for an unblocked load, on links of up to ten billion circuits" (
+  seed: u64,
+) {
+  var rng = random.new(seed)
+  for high in [4.0, 10.0] {
+    circuits = samples.of_any_scale(edit rng, 3.0, high).to_int_clamped()
+    expect exhaustive.blocking(circuits, max(unblocked_load(circuits), 0.0)) == 0.0
+  }
+}
+
 fn circuits_for(load: F64, target: Target) -> Size { fewest_circuits([Demand { load, target }])[0] }
 
 test circuits_for {

@@ -177,13 +177,12 @@ fn start_waves(
 
 // Reduces each lost link's load to the part that it carried, since the rest overflowed anyway.
 fn keep_carried(network: Network, plan: Plan, waves: [Wave], edit surges: [Surge]) {
-  var shares = List.filled(surges.size, 0.0)
   spans = waves.map(wave => {
     circuits = plan.links[network.tiers.places[wave.link]].equipment.circuits
     Span { circuits, start: wave.start, end: wave.end }
   })
 
-  erlang.find_blocking(surges.map(surge => surge.erlangs), spans, edit shares)
+  shares = shares_blocked(surges.map(surge => surge.erlangs), spans)
   for at, edit surge in surges { surge.erlangs *= 1.0 - shares[at] }
 }
 
@@ -253,8 +252,7 @@ fn pass_links(
     spans.push(Span { circuits: plan.links[place].equipment.circuits, start, end })
   }
 
-  var shares = List.filled(end, 0.0)
-  erlang.find_blocking(loads, spans, edit shares)
+  shares = shares_blocked(loads[..end], spans)
   for at, group in groups {
     link = group[0].link
     var lane = spans[at].start
@@ -277,6 +275,29 @@ fn pass_links(
       }
     }
   }
+}
+
+// Returns the share that's blocked of each load. Loads that are too light to have any get no lane,
+// since they'd take their block through all of a huge link's circuits, for each of its feeders.
+fn shares_blocked(loads: [F64], spans: [Span]) -> List<F64> {
+  var heavy = List<Span>()
+  for span in spans {
+    var start = span.start
+    light = erlang.unblocked_load(span.circuits)
+    if light > 0.0 {
+      for at in span.start..span.end {
+        if loads[at] >= light { continue }
+        if start < at { heavy.push(Span { ..span, start, end: at }) }
+        start = at + 1
+      }
+    }
+
+    if start < span.end { heavy.push(Span { ..span, start }) }
+  }
+
+  var shares = List.filled(loads.size, 0.0)
+  erlang.find_blocking(loads, heavy, edit shares)
+  shares
 }
 
 // Counts these surges as lost. The total is rounded once, so the order of the hours can't change
