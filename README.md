@@ -73,7 +73,7 @@ On four cores, for the whole run:
 | 200,000 links with random routes, 24 hours, up to 100 erlangs each | 0.5 s | 91 MB |
 | 5,000 links in one chain, 24 hours, about 100 erlangs each at a target of 0.9 | 0.6 s | under 15 MB |
 
-A chain's time grows with the square of its length if every loss is felt to its end. A file is read in pieces, on all cores. Input from a pipe is first read whole, and a file with a line break in a cell is read whole and on one core.
+A chain's time grows with the square of its length if every loss is felt to its end, so 20,000 such links take about 14 s. Sizing takes a step for each circuit, which is about 2 s for a billion. If such a link overflows onto one that has an idle hour, it can take that for every 64 hours of traffic. A file is read in pieces, on all cores. Input from a pipe is first read whole, and a file with a line break in a cell is read whole and on one core.
 
 The calculation takes four shortcuts:
 - The recurrence starts far enough below a load that its start is forgotten, to 24 digits (src/erlang.stet).
@@ -89,11 +89,11 @@ These hold whenever the program makes a plan. That it makes one for every valid 
 - Each link in the plan meets its target in every hour, the quiet ones too, and would miss it in its busiest hour with one module fewer. That's judged by a plain recurrence (src/recurrence.stet), which takes one link and hour at a time from the first circuit, in floats, and allows the target one part in 10^12. It rounds a load or a blocking below 10^-12 up to that. Its agreement with the textbook formula is only tested.
 - The load that a link is sized for is its own traffic plus the overflow of each link that overflows onto it, counted once, at that link's size in the plan. This stops at two shortcuts: overflow comes from a late start, and is left out in hours that `quiet_load` calls quiet. That those change no more than a last bit is only tested.
 - Each SIMD lane of the recurrence gives just what the plain one does for one load, from the same start, and in sizing its answer gets back to the right link and hour.
-- A link's circuits are whole modules of its own size, and cost exactly their number times its own price. The total cost is the sum. A link's busiest hour is the first with the most load.
+- A link's circuits are whole modules of its own size, and cost exactly their number times its own price. The total cost is the sum. A link's busiest hour is the first with the most load, as that's calculated in floats.
 - No network that's accepted has an overflow loop, and a loop that's found is a real one. Every link has just one place in the plan. Reading the routes from the file, and naming the loop's links, are only tested.
 - If the fast reader takes a row, each hour gets the number in its own cell. Traffic reads back as it was stored, packed or not, even after pieces of the file are joined. Turning 16 bits into erlangs isn't proved to be a division by 100, but a test tries all 65,536 values. Cutting the file into rows, and handing them on to the network, are only tested.
-- In an outage, no link passes on a negative amount of extra traffic. How much it passes on is only tested.
-- The screen's steps for loads, surges and spare circuits round to the safe side. That they add up to a true bound is only tested.
+- In an outage, a link that's offered extra traffic never passes on a negative amount. How much it's offered and passes on is only tested.
+- The screen's steps for loads, surges and spare circuits round to the safe side. That leaves out the spare circuits of a link that's under half full, and a remaining surge below 10^-18. Those, and that the steps add up to a true bound, are only tested.
 
 **Checked on every run**
 - The blocking that's worked out with a late start, for the report and for overflow, meets the link's target too. None is worked out for a quiet hour, which the proof covers.
@@ -102,6 +102,7 @@ These hold whenever the program makes a plan. That it makes one for every valid 
 - Circuit counts equal those of a textbook version (src/plain.tests). Loads and blocking agree with it to 11 digits, in every hour.
 - The effect of losing a link agrees in every hour with working out the whole network again without it, and no traffic vanishes.
 - The shortcuts change nothing: the report's tables equal those of a version that takes none (src/exhaustive.tests). Each shortcut's bound is also tested by itself, on links of a billion erlangs and less. The one known exception is that a late start changes the last bit of the blocking for about one load in a billion.
+- One huge module or hour doesn't make a large network slow (test/slips.py).
 - Reading the rest of the input, and the report, including its marks on approximate figures. Scripts check the built program's report against separate calculations, on 5,000 links and on links of a billion erlangs, and that a file gets the same report in pieces as it does whole.
 
 The main claims are on `dimension` in src/plan.stet. src/proofs/ has only what their proofs need.
