@@ -1,13 +1,7 @@
 # Notes
 
 ## Open questions about the spec
-- **May a link overflow onto several others?** Here it has at most one overflow link, which may have one of its own. Any number of links may overflow onto the same one.
-- **Is the target for a link, or for a call from end to end?** Here it's for each link, at the load that the link is offered. A link that has somewhere to overflow has to meet its target too, so give a high-usage link a looser one.
-- **How approximate may overflow be?** Here overflow is added to a link's own traffic as if it were random too, since the spec names only Erlang B. Real overflow comes in bursts, so a link that takes it will block more than the report says. It can be far more: 100 erlangs on 97 circuits overflow by 9.49, which gets 17 circuits and a reported 0.9%. Those would really block 17% of it, and 1% would take 32. The alternative is to allow for the bursts, as Wilkinson's equivalent random method does.
-- **What are the prices for?** Here each link has one kind of module, and its price only gives the cost. It never changes a size, since the spec asks for the smallest.
-- **What does losing a link mean?** Here it has no circuits in any hour, all that it was offered goes to its overflow link, and the other links keep their sizes.
-- **Is a billion erlangs enough?** The spec gives no limit, but each circuit takes a step, so a slip such as 1e30 would never finish. An hour's traffic or a module above a billion is refused.
-- **Should figures that include overflow tie when only rounding parts them?** Here they're compared as they're calculated, to the last bit. So a link whose two feeders swap their traffic between two hours may have the later as its busiest, and the same goes for an outage's worst hour and its place in the table. The alternative is a tolerance, like the one for the network's busiest hour.
+None.
 
 ## Rules that must always hold
 1. Every link meets its blocking target in every hour, at its own traffic plus all that overflows onto it.
@@ -17,8 +11,18 @@
 5. Overflow routes that loop are refused, and no others are refused as a loop.
 6. Traffic never vanishes: with or without a lost link, what's offered is either carried or counted as lost.
 7. The report tells me which figures rest on overflow, and that those are approximate.
+8. With `--bursts`, every link meets its target in every hour, bursts included, and would miss it in some hour with one module fewer.
+9. A link that takes no overflow gets the same circuits and cost with `--bursts` as without it.
+10. A run without `--bursts` owes nothing to it: neither a byte of its report, nor any of its time.
 
 ## Other rules
+- A link has at most one overflow link, which may have one of its own. Any number of links may overflow onto the same one.
+- A target is for one link, at the load that the link is offered, and not for a call from end to end. A link that has somewhere to overflow has to meet its target too.
+- Without `--bursts`, overflow is added to a link's own traffic as if it were random too.
+- Each link has one kind of module. Its price only gives the cost, and never changes a size.
+- A lost link has no circuits in any hour. All that it was offered goes to its overflow link, and the other links keep their sizes.
+- An hour's traffic or a module above a billion is refused.
+- Figures that include overflow are compared as they're calculated, to the last bit. So a link whose two feeders swap their traffic between two hours may have the later as its busiest or its worst, and the same goes for an outage's worst hour and its place in the table.
 - Blocking that's within one part in 10^12 of the target meets it, so that rounding never buys a module at an exact tie.
 - A link that's never offered a call gets no circuits. One that's offered any overflow, however little, gets at least one module.
 - A link's busiest hour is the one with the most load, including overflow. The network's is the one with the most of the links' own traffic. The first hour wins a tie, and the network's totals tie if they're within one part in 10^15.
@@ -29,3 +33,12 @@
 - Names are case-sensitive, and spaces around a cell's text are ignored. A space outside a cell's quotes is refused, and so is a line that has only spaces. No two links, and no two hours, may have the same name.
 - Blank traffic is refused, and not taken as 0. So is a file with no links.
 - A cost or a total above 92 quadrillion is refused, since it can't be added up exactly.
+
+With `--bursts`:
+- In each hour a load has a mean M and a variance V. A link's own traffic counts equally in both, and each link that overflows onto it adds that overflow's mean and variance. If M is then under 0.001 erlangs, V becomes M. The peakedness z is V/M.
+- On n circuits, A = V + 3z(z − 1) and N = A(M + z)/(M + z − 1) − M − 1, unrounded. m starts as M, and for each k from 1 to n becomes Am/(N + k + m). The blocking is m/M, and the overflow has mean m and variance m(1 − m + A/(N + n + 1 + m − A)).
+- An hour with no load has no blocking, and a peakedness of 1.
+- A link's worst hour is the one with the most blocking, then the most load, and then the first. Blocking that's too small for a float, below about 10^-308, ties at 0. Its busiest hour is still the one with the most load, in this plan.
+- A lost link passes on its load's mean and variance, so one that's offered under 0.001 erlangs passes them on as random. If the network then loses less in some hour, that hour's extra loss counts as 0. A link along the way may pass on less than usual.
+- `For bursts` and `extra` are differences from the plan without the option, and may be negative. They always have a sign, zero has +, and the word is "circuits" even for one.
+- A network is refused if the cost of either plan is too large to add up.
