@@ -1,5 +1,6 @@
 // The plain version of --bursts. It's written from the ticket's words, a link and an hour at a
 // time, and calls none of the program's calculations. Its variance loses digits on a heavy load.
+import ./network { Network }
 
 pub data Traffic { mean: F64, variance: F64 }
 
@@ -20,6 +21,40 @@ pub fn overflow(circuits: Int, load: Traffic) -> Traffic {
 
 pub fn blocking(circuits: Int, load: Traffic) -> F64 {
   if load.mean == 0.0 { 0.0 } else { overflow(circuits, load).mean / load.mean }
+}
+
+// Blocking that equals the target, but for rounding, meets it.
+pub fn meets(circuits: Int, loads: [Traffic], target: F64) -> Bool {
+  loads.all(load => blocking(circuits, load) <= target * (1.0 + 1e-12))
+}
+
+// Returns each link's circuits. It tries one module after another, once a link's feeders are sized.
+pub fn dimension(network: Network) -> List<Int> {
+  var circuits = List.filled(network.links.size, 0)
+  for i in List.filled_by(circuits.size, i => i).sorted_by(i => -network.hops_to_final[i]) {
+    (link, loads) = (network.links[i], loads_on(network, circuits, i))
+    while not meets(circuits[i], loads, F64(link.target)) { circuits[i] += link.module_size }
+  }
+
+  circuits
+}
+
+// A link's load in each hour, if the network has these circuits.
+pub fn loads_on(network: Network, circuits: [Int], link: Int) -> List<Traffic> {
+  var loads = network.traffic(link).map(own => Traffic { mean: own, variance: own })
+  for i, feeder in network.links {
+    if feeder.overflow != link { continue }
+    for hour, load in loads_on(network, circuits, i) {
+      if load.mean == 0.0 { continue }
+
+      // No number of circuits blocks nothing at all, whatever a float makes of it.
+      passed = overflow(circuits[i], load)
+      loads[hour].mean += max(passed.mean, 1e-305)
+      loads[hour].variance += max(passed.variance, 1e-305)
+    }
+  }
+
+  loads
 }
 
 // A light load's overflow is too small for a float before its blocking is.
