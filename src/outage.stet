@@ -317,7 +317,7 @@ fn Outage.lose(edit self, surges: [Surge]) {
   if @shortfall > 0.0 { @shortfall += 2.0 * F64.epsilon() * @total_lost }
 }
 
-fn Outage.add_overload(edit self, link: Size, blocking: F64) {
+pub fn Outage.add_overload(edit self, link: Size, blocking: F64) {
   @links_over_target += 1
   if blocking > @worst_blocking { (@worst_hit, @worst_blocking) = (u32(link), blocking) }
 }

@@ -24,6 +24,10 @@ pub fn Load.plus(self, other: Load) -> Load {
   Load { mean: @mean + other.mean, excess: @excess + other.excess }
 }
 
+pub fn Load.minus(self, other: Load) -> Load {
+  Load { mean: @mean - other.mean, excess: @excess - other.excess }
+}
+
 pub fn Load.peakedness(self) -> F64 { 1.0 + @excess_per_erlang() }
 
 fn Load.excess_per_erlang(self) -> F64 {
