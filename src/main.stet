@@ -3,6 +3,8 @@ import cores
 import io
 import parallel
 import system
+import ./burst_outage
+import ./burst_plan
 import ./equipment { TooCostly }
 import ./erlang { Target }
 import ./input { Invalid }
@@ -15,12 +17,16 @@ import ./report { Report }
 // Sizes telephone links for a blocking target, allowing for overflow between them.
 // FILE is CSV, with the header link,overflow,module,price,target and then a name for each hour.
 // Without it, standard input is read.
+// Use --bursts if any link takes overflow, since such a link may otherwise come out far too small.
 data Options {
   file: cli.File?,
   target: Target = 0.01,  // the share of calls that may be blocked, for links whose target is blank
+  bursts: Bool,           // allow for bursts of overflow, by a method that's still approximate
 }
 
-Options is cli.Cli { file as "FILE", target as "-t --target SHARE" }
+Options is cli.Cli {
+  file as "FILE", target as "-t --target SHARE", bursts as "-b --bursts"
+}
 
 table Exit    | code: u8 {
   refused     | 1
@@ -76,6 +82,11 @@ fn run(options: Options) -> u8 {
   network = read_network(options.file?.path(), options.target)
   if network.links.size <= few_links { cores.at_most(1) }
   sized = plan.dimension(network)
+  if options.bursts {
+    bursts = burst_plan.dimension(network, sized)
+    losses = burst_outage.each_link(network, bursts)
+    return print(Report.new(network, network.total_traffic(), sized, losses, bursts))
+  }
 
   // The total has to be added up in order, on one core, so the others get on with the outages.
   (offered, outages) =

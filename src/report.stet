@@ -1,7 +1,9 @@
 // Words a plan for the engineer, in pieces that can be written on any core.
 import parallel
 import unicode
+import ./burst_plan { BurstLink, BurstPlan }
 import ./columns { Cells, Ruler, Writer, to_units }
+import ./equipment { Equipment }
 import ./erlang { Target }
 import ./network { Network }
 import ./outage { Outages }
@@ -12,19 +14,28 @@ const rows_per_piece = 1024
 // Hours whose cells add up to the same total can differ by up to this share as floats.
 const total_rounding = 1e-15
 
-const approximation_note = """
-  ~ Overflow figures are approximate, and so are the sizes and costs that follow from them.
-    Overflow is treated as random traffic, but it comes in bursts, so expect more blocking on
+const approximation_note =
+  "~ Overflow figures are approximate, and so are the sizes and costs that follow from them."
+
+const random_note = """
+  Overflow is treated as random traffic, but it comes in bursts, so expect more blocking on
     the links that take it.
   """
 
-// Each table has a row for every link. A heading that starts with > is aligned right.
-pub table Table | headings: Str {
-  sizes         | "link,overflow,>modules,>circuits,>cost,busiest hour,>erlangs,>blocking,>target"
-  losses        | "link,>erlang-hours,worst hour,>erlangs,>links over target,worst hit,>blocking"
+const bursts_note = "Bursts of overflow are allowed for by the equivalent random method."
+
+// Each table has a row for every link.
+pub type Table = sizes | losses
+
+// A heading that starts with > is aligned right.
+table headings(of: Table, has_bursts: Bool) -> Str {
+  :sizes  | false => "link,overflow,>modules,>circuits,>cost,busiest hour,>erlangs,>blocking,>target"
+  :sizes  | true  => burst_headings
+  :losses | _     => "link,>erlang-hours,worst hour,>erlangs,>links over target,worst hit,>blocking"
 }
 
-const sizes_title = "Sizes, with each link's load and blocking in its busiest hour"
+const burst_headings: Text = "link,overflow,>modules,>circuits,>extra,>cost,"
+  + "busiest hour,worst hour,>erlangs,>peakedness,>blocking,>target"
 
 const losses_title =
   "Losing a link: the extra traffic that's lost, and the other links that then miss their targets"
@@ -38,6 +49,7 @@ pub type Report {
   network: read Network,
   offered: List<F64>,  // The network's total traffic in each hour.
   plan: read Plan,
+  bursts: read BurstPlan?,  // If there is one, it's reported, and `plan` is only compared with it.
   outages: read Outages,
   percent_places: Size,
   has_plain_names: Bool,
@@ -49,6 +61,7 @@ pub fn Report.new(
   take offered: List<F64>,
   plan: Plan,
   outages: Outages,
+  bursts: BurstPlan? = none,
 ) -> Report {
   // With fewer places than a target has, blocking that meets it could be rounded to above it.
   percent_places = parallel.reduce(
@@ -62,6 +75,7 @@ pub fn Report.new(
     network,
     offered,
     plan,
+    bursts,
     outages,
     percent_places,
     has_plain_names: columns.is_printable_ascii(network.names.text),
@@ -70,11 +84,15 @@ pub fn Report.new(
 }
 
 pub fn Report.pieces(self) -> List<Piece> {
-  var pieces: List<Piece> = [:words("{summary(@network, @offered, @plan)}\n{sizes_title}\n")]
+  (hour, note) = if @bursts is none { ("busiest", random_note) } else { ("worst", bursts_note) }
+  sizes_title = "Sizes, with each link's load and blocking in its {hour} hour"
+  var pieces: List<Piece> = [
+    :words("{summary(@network, @offered, @plan, @bursts)}\n{sizes_title}\n"),
+  ]
   pieces.append(@table_pieces(:sizes))
   pieces.push(:words("\n{losses_title}\n"))
   pieces.append(@table_pieces(:losses))
-  pieces.push(:words("\n{approximation_note}\n"))
+  pieces.push(:words("\n{approximation_note}\n  {note}\n"))
   pieces
 }
 
@@ -89,17 +107,34 @@ pub fn Report.bytes(self, piece: Piece) -> List<u8> {
   }
 }
 
-fn summary(network: Network, offered: [F64], plan: Plan) -> Text {
+fn summary(network: Network, offered: [F64], plan: Plan, bursts: BurstPlan? = none) -> Text {
+  var circuits = plan.links.sum(link => Int(link.equipment.circuits)), cost = plan.cost
+  var extras = List<List<Text>>()
+  if bursts is some(sized) {
+    needed = sized.links.sum(link => Int(link.equipment.circuits))
+    extra_circuits = with_sign((needed - circuits).with_commas())
+    extra_cost = with_sign((sized.cost - cost).text().with_commas())
+    extras.push(["For bursts", "{extra_circuits} circuits, {extra_cost}"])
+    (circuits, cost) = (needed, sized.cost)
+  }
+
+  var rows: List<List<Text>> = [
+    ["Links", network.links.size.with_commas()],
+    ["Circuits", circuits.with_commas()],
+    ["Cost", cost.text().with_commas()],
+  ]
+
   busiest = busiest_total(offered)
-  unicode.format_table(
-    [
-      ["Links", network.links.size.with_commas()],
-      ["Circuits", plan.links.sum(link => Int(link.equipment.circuits)).with_commas()],
-      ["Cost", plan.cost.text().with_commas()],
-      ["Busiest hour", "{network.hours[busiest]}, with {offered[busiest].to_fixed(2)} erlangs"],
-    ],
-    [],
-  )
+  rows.append(extras)
+  rows.push([
+    "Busiest hour",
+    "{network.hours[busiest]}, with {offered[busiest].to_fixed(2)} erlangs",
+  ])
+  unicode.format_table(rows, [])
+}
+
+fn with_sign(number: Str) -> Text {
+  if number.starts_with("-") { number } else { "+{number}" }
 }
 
 // Returns the first hour whose total is the greatest, but for rounding.
@@ -118,7 +153,7 @@ fn Report.table_pieces(self, of: Table) -> List<Piece> {
   ruler = parallel.fold(
     ranges.size,
     ranges.size,
-    Ruler.new(of.headings.split(',').count()),
+    Ruler.new(headings(of, @bursts is not none).split(',').count()),
     (edit part, piece) => @add_rows(of, ranges[piece].0, ranges[piece].1, edit part),
     (edit part, take later) => part.include(later),
   )
@@ -127,9 +162,13 @@ fn Report.table_pieces(self, of: Table) -> List<Piece> {
 }
 
 fn Report.add_rows<C: Cells>(self, of: Table, start: Size, end: Size, edit cells: C) {
-  if start == 0 { add_headings(of, edit cells) }
+  if start == 0 { @add_headings(of, edit cells) }
   match of {
-    :sizes => {
+    :sizes => if @bursts is some(bursts) {
+      for number in start..end {
+        @add_burst_size(number, bursts.links[@network.tiers.places[number]], edit cells)
+      }
+    } else {
       @prefetch_sizes(start, end)
       for number in start..end { @add_size(number, edit cells) }
     }
@@ -157,8 +196,8 @@ fn Report.prefetch_losses(self, places: [Size]) {
   )
 }
 
-fn add_headings<C: Cells>(of: Table, edit cells: C) {
-  for heading in of.headings.split(',') {
+fn Report.add_headings<C: Cells>(self, of: Table, edit cells: C) {
+  for heading in headings(of, @bursts is not none).split(',') {
     if heading.strip_prefix(">") is some(text) {
       cells.right()
       cells.prepend(text)
@@ -171,21 +210,51 @@ fn add_headings<C: Cells>(of: Table, edit cells: C) {
 }
 
 fn Report.add_size<C: Cells>(self, number: Size, edit cells: C) {
-  (link, place) = (@network.links[number], @network.tiers.places[number])
+  place = @network.tiers.places[number]
   sized = @plan.links[place]
   is_approximate = @network.tiers.has_feeders(place)
 
-  @add_name(number, edit cells)
-  @add_name(link.overflow, edit cells)
-  add_decimal(sized.equipment.module_size, 0, edit cells)
-  cells.prepend(" x ")
-  cells.prepend_decimal(sized.equipment.modules, 0)
-  add_decimal(sized.equipment.circuits, 0, edit cells)
+  @start_size(number, sized.equipment, edit cells)
   add_decimal(sized.equipment.cost.units, 2, edit cells)
   cells.left(@network.hours[sized.busiest_hour], @has_plain_hours)
-  add_erlangs(sized.load, is_approximate, edit cells)
-  @add_blocking(sized.blocking, is_approximate, edit cells)
-  (units, places) = percent(link.target)
+  add_figure(sized.load, is_approximate, edit cells)
+  @end_size(number, sized.blocking, is_approximate, edit cells)
+}
+
+fn Report.add_burst_size<C: Cells>(self, number: Size, sized: BurstLink, edit cells: C) {
+  place = @network.tiers.places[number]
+  extra = sized.equipment.circuits - @plan.links[place].equipment.circuits
+  is_approximate = @network.tiers.has_feeders(place)
+
+  @start_size(number, sized.equipment, edit cells)
+  add_decimal(extra.abs(), 0, edit cells)
+  cells.prepend(if extra < 0 { "-" } else { "+" })
+  add_decimal(sized.equipment.cost.units, 2, edit cells)
+  cells.left(@network.hours[sized.busiest_hour], @has_plain_hours)
+  cells.left(@network.hours[sized.worst_hour], @has_plain_hours)
+  add_figure(sized.load.mean, is_approximate, edit cells)
+  add_figure(sized.load.peakedness(), is_approximate, edit cells)
+  @end_size(number, sized.blocking, is_approximate, edit cells)
+}
+
+inline fn Report.start_size<C: Cells>(self, number: Size, bought: Equipment, edit cells: C) {
+  @add_name(number, edit cells)
+  @add_name(@network.links[number].overflow, edit cells)
+  add_decimal(bought.module_size, 0, edit cells)
+  cells.prepend(" x ")
+  cells.prepend_decimal(bought.modules, 0)
+  add_decimal(bought.circuits, 0, edit cells)
+}
+
+inline fn Report.end_size<C: Cells>(
+  self,
+  number: Size,
+  blocking: F64,
+  is_approximate: Bool,
+  edit cells: C,
+) {
+  @add_blocking(blocking, is_approximate, edit cells)
+  (units, places) = percent(@network.links[number].target)
   add_percent(units, places, edit cells)
   cells.end_row()
 }
@@ -195,12 +264,12 @@ fn Report.add_loss<C: Cells>(self, place: Size, edit cells: C) {
   is_approximate = not @network.tiers.is_final(place) or @network.tiers.has_feeders(place)
 
   @add_name(outage.lost_link, edit cells)
-  add_erlangs(outage.total_lost, is_approximate, edit cells)
+  add_figure(outage.total_lost, is_approximate, edit cells)
   cells.left(
     if outage.total_lost > 0.0 { @network.hours[outage.worst_hour] } else { "-" },
     @has_plain_hours,
   )
-  add_erlangs(outage.worst_hour_lost, is_approximate, edit cells)
+  add_figure(outage.worst_hour_lost, is_approximate, edit cells)
   add_decimal(outage.links_over_target, 0, edit cells)
   @add_name(outage.worst_hit.map(link => Size(link)), edit cells)
   if outage.worst_hit is not none {
@@ -222,7 +291,7 @@ inline fn Report.add_blocking<C: Cells>(self, share: F64, is_approximate: Bool, 
   if is_approximate { cells.prepend("~") }
 }
 
-inline fn add_erlangs<C: Cells>(erlangs: F64, is_approximate: Bool, edit cells: C) {
+inline fn add_figure<C: Cells>(erlangs: F64, is_approximate: Bool, edit cells: C) {
   add_decimal(to_units(erlangs, 2), 2, edit cells)
   if is_approximate { cells.prepend("~") }
 }

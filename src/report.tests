@@ -44,6 +44,19 @@ test "the network's busiest hour is the first of those that tie" {
   expect rows_for(report, "Busiest") == ["Busiest hour am, with 0.30 erlangs"]
 }
 
+test "the summary's differences for bursts have a sign each, and commas" {
+  (rows, expected) = each(
+    ("a,b,1,1,0.001,1e6,0\nb,,1,5,,0,0", "+1,991 circuits, +9,955.00"),
+    ("a,b,24,0,0.3,90,70\nb,c,30,0,0.1,6,10\nc,,1,0.25,,10,8", "+27 circuits, -0.75"),
+    ("a,b,24,0,0.3,90,0\nb,c,30,0,0.1,6,0\nc,,5000,9000,,4989.9,0", "-4,970 circuits, -9,000.00"),
+  )
+
+  network = samples.of_rows([rows])
+  plan = dimension(network)
+  written = summary(network, network.total_traffic(), plan, burst_plan.dimension(network, plan))
+  expect rows_for(written, "For") == ["For bursts {expected}"]
+}
+
 type Erlangs = Decimal(2)
 
 test "it and its traffic are those that adding up in decimal gives" (seed: u64, pairs: u8) {
