@@ -25,14 +25,15 @@ for tier in ["final", "regional", "tandem", "direct"]:
         rows = [line.split(",") for line in network.splitlines()]
         slipped = rng.choice([row for row in rows if row[0].startswith(tier)])
         slipped[column] = "30000000"
-        run = subprocess.run(
-            [os.environ["PROGRAM"]],
-            input="\n".join(map(",".join, rows)),
-            stdout=subprocess.DEVNULL,
-            text=True,
-            preexec_fn=limit_time,
-        )
-        if run.returncode != 0:
-            failed.append((slipped[0], rows[0][column], run.returncode))
+        for options in [[], ["--bursts"]]:
+            run = subprocess.run(
+                [os.environ["PROGRAM"], *options],
+                input="\n".join(map(",".join, rows)),
+                stdout=subprocess.DEVNULL,
+                text=True,
+                preexec_fn=limit_time,
+            )
+            if run.returncode != 0:
+                failed.append((slipped[0], rows[0][column], options, run.returncode))
 
 assert not failed, failed
