@@ -217,16 +217,16 @@ inline fn copy_lanes(inverse: [F64; lanes], first: Size, edit found: [F64; lanes
 }
 
 // Returns a number of circuits at which the recurrence may start, as if it were 0, for this load or
-// more on these circuits or more.
+// more on these circuits or more. The load may be offered to some others `ahead` of them.
 //
 // A step multiplies any error by n / A, so while there are fewer circuits than erlangs, the start
 // is forgotten. Between n = A - x and n = A - y an error shrinks by about e^((x^2 - y^2) / 2A).
-pub fn late_start(load: F64, circuits: Size) -> Size {
+pub fn late_start(load: F64, circuits: Size, ahead: F64 = 0.0) -> Size {
   claim result <= circuits
 
   if load <= 2.0 * fade { return 0 }
-  excess = max(load - F64(circuits), 0.0)
-  (load - (excess * excess + 2.0 * fade * load).sqrt()).to_int_clamped(0, circuits)
+  excess = max(load - ahead - F64(circuits), 0.0)
+  (load - ahead - (excess * excess + 2.0 * fade * load).sqrt()).to_int_clamped(0, circuits)
 }
 
 // One step of the recurrence: from 1/B(n-1) and 1/A to 1/B(n).
@@ -266,10 +266,13 @@ const decays: List<F64> = List.filled_by(decay_steps, step => {
 })
 
 // Returns a load below which these circuits' blocking is too small for a float, and so is 0. It's
-// negative unless they're many.
+// negative unless they're many, with any that are `ahead` of them.
 //
 // With x circuits more than erlangs, 1/B is over e^(x^2 / 2N), and no float reaches e^(38^2 / 2).
-pub fn unblocked_load(circuits: Size) -> F64 { F64(circuits) - 38.0 * F64(circuits).sqrt() }
+pub fn unblocked_load(circuits: Size, ahead: F64 = 0.0) -> F64 {
+  all = ahead + F64(circuits)
+  all - 38.0 * all.sqrt()
+}
 
 // A load in erlangs, and the blocking that's acceptable at it.
 pub data Demand { load: F64, target: Target }

@@ -39,12 +39,35 @@ pub fn Load.counts_as_random(self) -> Bool { @mean < least_bursty }
 // What some circuits make of a load.
 pub data Outcome { blocking: F64, overflow: Load }
 
-// Offers each load to this many circuits. No outcome depends on the other loads, even in its last
-// bit.
+// The method for one load, a circuit at a time.
+pub spec fn outcome_of(load: Load, circuits: Size) -> Outcome {
+  opaque
+
+  group = equivalent_group(load, circuits)
+  sums_after(group, group.steps).outcome(load)
+}
+
+spec fn sums_after(group: Group, steps: Size) -> Sums {
+  if steps == 0 { return group.sums }
+  before = sums_after(group, steps - 1)
+  ratio = (group.circuits + F64(steps)) * group.per_erlang
+  s = ratio.mul_add(before.s, group.share)
+  t = ratio.mul_add(before.t, s)
+  Sums { s, t, u: ratio.mul_add(before.u, t) }
+}
+
+// Offers each load to this many circuits.
 pub fn offer(loads: [Load], circuits: Size) -> List<Outcome> {
+  // So no outcome depends on the loads beside it, even in its last bit.
+  claim result.size == loads.size
+  claim every at, load in loads { identical(result[at], outcome_of(load, circuits)) }
+
   var outcomes = List<Outcome>()
   outcomes.reserve(loads.size)
   while outcomes.size < loads.size {
+    invariant outcomes.size <= loads.size
+    invariant every at, found in outcomes { identical(found, outcome_of(loads[at], circuits)) }
+
     start = outcomes.size
     offer_block(loads[start..min(start + lanes, loads.size)], circuits, edit outcomes)
   }
@@ -67,15 +90,12 @@ inline fn equivalent_group(load: Load, circuits: Size) -> Group {
   peaked = load.excess_per_erlang()                      // z - 1
   carried = peaked * (load.mean + 3.0 * (1.0 + peaked))  // A - M
   erlangs = load.mean + carried                          // A
-  if load.mean == 0.0 or erlangs < erlang.unblocked_load(circuits + to_size(carried.floor())) {
+  if load.mean == 0.0 or erlangs < erlang.unblocked_load(circuits, carried) {
     return Group { sums: Sums { s: F64.infinity(), t: F64.infinity(), u: F64.infinity() } }
   }
 
   idle = (carried - peaked) / (load.mean + peaked)  // N - (A - M)
-
-  // Rounding N up can only make the start earlier.
-  ahead = to_size((carried + idle).ceil())
-  skipped = max(erlang.late_start(erlangs, ahead + circuits) - ahead, 0)
+  skipped = erlang.late_start(erlangs, circuits, carried + idle)
   Group {
     sums: Sums { s: 1.0, t: 1.0 + idle, u: (1.0 + idle) * (2.0 + idle + peaked) / 2.0 },
     circuits: carried + idle + F64(skipped),
@@ -85,16 +105,28 @@ inline fn equivalent_group(load: Load, circuits: Size) -> Group {
   }
 }
 
-inline fn to_size(circuits: F64) -> Size { circuits.to_int() else panic("a load is finite") }
-
 // Adds the outcomes of a block of loads. Each lane stops after its own steps.
 simd fn offer_block(loads: [Load], circuits: Size, edit outcomes: List<Outcome>) {
   require loads.size <= lanes
 
+  spec had = (old outcomes).size
+  claim outcomes.size == had + loads.size, identical(outcomes[..had], old outcomes)
+  claim every k, load in loads { identical(outcomes[had + k], outcome_of(load, circuits)) }
+
   var s = [0.0; lanes], t = [0.0; lanes], u = [0.0; lanes]
   var first = [0.0; lanes], per_erlang = [0.0; lanes], share = [0.0; lanes]
-  var steps = [0; lanes], most_steps: Size = 0
+  var steps: [Size; lanes] = [0; lanes], most_steps: Size = 0
   for k, load in loads {
+    invariant every j in 0..k {
+      steps[j] <= most_steps and identical(equivalent_group(loads[j], circuits), Group {
+        sums: Sums { s: s[j], t: t[j], u: u[j] },
+        circuits: first[j],
+        steps: steps[j],
+        per_erlang: per_erlang[j],
+        share: share[j],
+      })
+    }
+
     group = equivalent_group(load, circuits)
     (s[k], t[k], u[k]) = (group.sums.s, group.sums.t, group.sums.u)
     (first[k], per_erlang[k], share[k]) = (group.circuits, group.per_erlang, group.share)
@@ -102,6 +134,13 @@ simd fn offer_block(loads: [Load], circuits: Size, edit outcomes: List<Outcome>)
   }
 
   for done in 0..most_steps {
+    invariant every k, load in loads {
+      identical(
+        Sums { s: s[k], t: t[k], u: u[k] },
+        sums_after(equivalent_group(load, circuits), min(done, steps[k])),
+      )
+    }
+
     for k in 0..lanes {
       ratio = (first[k] + F64(done + 1)) * per_erlang[k]
       s[k] = if done < steps[k] { ratio.mul_add(s[k], share[k]) } else { s[k] }
@@ -116,6 +155,10 @@ simd fn offer_block(loads: [Load], circuits: Size, edit outcomes: List<Outcome>)
 }
 
 inline fn Sums.outcome(self, load: Load) -> Outcome {
+  // Overflow is never negative, nor smoother than random traffic, and some of any load overflows.
+  claim result.overflow.mean >= 0.0, result.overflow.excess >= 0.0
+  claim if load.mean > 0.0 { result.overflow.mean > 0.0 }
+
   blocking = 1.0 / @s
   mean = erlang.overflow(load.mean, blocking)
   peaked = 2.0 * (@u / @t) - @t / @s - 1.0

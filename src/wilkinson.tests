@@ -46,7 +46,7 @@ test "each lane matches the plain version" (seed: u64, count: u8, circuits: u8) 
 
 test "a random load gets Erlang B, to the last bit" {
   mean = each(0.0005, 3.0, 250.0, 40_000.5, 1e8)
-  circuits = to_size((mean * each(0.001, 0.9, 1.0, 2.0)).ceil())
+  circuits = (mean * each(0.001, 0.9, 1.0, 2.0)).ceil().to_int_clamped()
   expect offer([Load { mean }], circuits)[0].blocking == exhaustive.blocking(circuits, mean)
 }
 
@@ -62,7 +62,7 @@ test "skipping circuits changes no more than rounding does" (seed: u64) {
   load = Load { mean, excess: mean * samples.of_any_scale(edit rng, -3.0, 2.0) }
   group = equivalent_group(load, 0)
   spare = (80.0 * rng.float() - 20.0) * (1.0 / group.per_erlang + 1000.0).sqrt()
-  circuits = to_size((mean + spare).abs().ceil())
+  circuits = (mean + spare).abs().ceil().to_int_clamped()
 
   var sums = copy group.sums
   for k in 1..=circuits {
