@@ -42,6 +42,8 @@ fn follow(
   usual: [List<Outcome>],
   edit outage: Outage,
 ) -> List<F64> {
+  claim result.size == network.hours.size, every erlangs in result { erlangs >= 0.0 }
+
   var surges = first_surges(network, plan, network.tiers.places[outage.lost_link])
   var next = network.links[outage.lost_link].overflow
   while next is some(link) and not surges.is_empty() {

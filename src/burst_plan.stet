@@ -1,10 +1,13 @@
 // Sizes every link of a network, allowing for the bursts in the overflow that it takes.
+part proofs/burst_plan
+
 import parallel
 import ./equipment { Equipment, TooCostly }
 import ./erlang
 import ./network { Link, Money, Network }
 import ./plan { Plan }
-import ./wilkinson { Load, Outcome }
+import ./recurrence
+import ./wilkinson { Load, Outcome, outcome_of }
 
 pub data BurstLink {
   equipment: Equipment = Equipment.nothing(),
@@ -15,26 +18,152 @@ pub data BurstLink {
   // Its load in each hour. That's just its own traffic if it has no feeders, and then this is
   // empty.
   settled_loads: List<Load> = [],
+  hourly: ProofOnly<List<Load>> = proof_only([]),  // Its load in each hour, either way.
+}
+
+// Whether these circuits meet the target in every hour, to within one part in 10^12.
+spec fn is_enough(circuits: Int, loads: [Load], link: Link) -> Bool {
+  opaque
+
+  Size.of(circuits) is some(count) and every load in loads {
+    outcome_of(load, count).blocking <= 1.0 / recurrence.goal(link.target)
+  }
+}
+
+// The link meets its target in every hour, and would miss it in some hour with a module fewer. The
+// modules are its own kind, at its own price.
+spec fn is_sized(link: Link, bought: Equipment, loads: [Load]) -> Bool {
+  is_enough(bought.circuits, loads, link)
+    and not is_enough(bought.circuits - link.module_size, loads, link)
+    and bought.module_size == link.module_size
+    and bought.cost.units == bought.modules * link.price.units
+}
+
+// A link that takes overflow is sized for its bursts, and any other has its usual equipment.
+pub spec fn is_sized_at(network: Network, usual: Plan, place: Int, sized: BurstLink) -> Bool {
+  opaque
+
+  0 <= place < min(network.links.size, usual.links.size)
+    and if network.tiers.onto.has(place) {
+      is_sized(network.links[network.tiers.links[place]], sized.equipment, sized.hourly)
+    } else {
+      identical(sized.equipment, usual.links[place].equipment)
+    }
+}
+
+// These loads are the own traffic of the link at `place`, plus the overflow of all of its feeders.
+pub spec fn is_settled(network: Network, links: [BurstLink], place: Int, loads: [Load]) -> Bool {
+  (start, end) = (network.tiers.first_feeder(place), network.tiers.first_feeder(place + 1))
+  start <= end <= links.size and has_overflow(network, place, links[start..end], loads)
+}
+
+spec fn has_overflow(network: Network, place: Int, feeders: [BurstLink], loads: [Load]) -> Bool {
+  opaque
+
+  network.tiers.links.get(place) is some(link)
+    and loads.size == network.hours.size
+    and every hour, load in loads {
+      identical(load, with_overflow(network.erlangs(link, hour), feeders, hour))
+    }
+}
+
+spec fn with_overflow(own: F64, feeders: [BurstLink], hour: Int) -> Load {
+  last = feeders.last() else return Load { mean: own, excess: 0.0 }
+  before = with_overflow(own, feeders[..feeders.size - 1], hour)
+  added = outcome_of(last.hourly.get(hour) else Load {}, last.equipment.circuits).overflow
+  Load { mean: before.mean + added.mean, excess: before.excess + added.excess }
+}
+
+// The link names its busiest and worst hours, and has the worst one's figures.
+pub spec fn has_figures(sized: BurstLink) -> Bool {
+  opaque
+
+  (loads, circuits) = (sized.hourly, sized.equipment.circuits)
+  plan.is_busiest(loads.map(load => load.mean), sized.busiest_hour)
+    and sized.worst_hour < loads.size
+    and identical(sized.load, loads[sized.worst_hour])
+    and identical(sized.blocking, outcome_of(sized.load, circuits).blocking)
+    and every hour, load in loads {
+      not is_worse(
+        outcome_of(load, circuits).blocking,
+        load,
+        hour,
+        sized.blocking,
+        sized.load,
+        sized.worst_hour,
+      )
+    }
+}
+
+spec fn is_worse(
+  blocking: F64,
+  load: Load,
+  hour: Int,
+  other_blocking: F64,
+  other_load: Load,
+  other_hour: Int,
+) -> Bool {
+  if blocking != other_blocking { return blocking > other_blocking }
+  if load.mean != other_load.mean { load.mean > other_load.mean } else { hour < other_hour }
 }
 
 // The links are by place in the network's tiers.
 pub data BurstPlan { links: List<BurstLink>, cost: Money }
 
+// `BurstLink.loads` gives the loads that this link was sized for.
+pub spec fn has_loads(network: Network, place: Int, sized: BurstLink) -> Bool {
+  opaque
+
+  if network.tiers.onto.has(place) {
+    identical(sized.settled_loads, sized.hourly)
+  } else {
+    has_overflow(network, place, [], sized.hourly)
+  }
+}
+
 // Returns the load in each hour of this link, which is at `place`.
 pub fn BurstLink.loads(self, network: Network, place: Size) -> List<Load> {
+  claim if has_loads(network, place, self) { identical(result, @hourly) }
+
   if network.tiers.has_feeders(place) { @settled_loads } else { own_loads(network, place) }
 }
 
 fn own_loads(network: Network, place: Size) -> List<Load> {
+  claim has_overflow(network, place, [], result)
+
   network.traffic(network.tiers.links[place]).map(mean => Load { mean })
 }
 
 // `usual` is the plan that doesn't allow for bursts. As there, each round sizes one tier, starting
 // with the farthest from the final links.
 pub fn dimension(network: Network, usual: Plan) -> BurstPlan {
+  claim if succeeds { result.links.size == network.links.size }
+  claim if succeeds {
+    every place, sized in result.links {
+      is_sized_at(network, usual, place, sized) and has_figures(sized)
+    }
+  }
+
+  // The loads that it's sized for have all the overflow of its feeders, at their sizes in this
+  // plan.
+  claim if succeeds {
+    every place, sized in result.links { is_settled(network, result.links, place, sized.hourly) }
+  }
+
+  claim if succeeds {
+    every place, sized in result.links { has_loads(network, place, sized) }
+  }
+
+  claim if succeeds {
+    result.cost.units == result.links.sum(link => link.equipment.cost.units)
+  }
+
   starts = network.tiers.starts
   var links = List.filled(network.links.size, BurstLink {})
   for tier in reverse 0..starts.size - 1 {
+    // The later tiers are finished, so this one's loads have settled.
+    invariant is_planned_from(network, usual, links, starts[tier])
+
     start = starts[tier]
 
     // The prover can't follow a pass that fails, so a link that costs too much is none.
@@ -42,7 +171,25 @@ pub fn dimension(network: Network, usual: Plan) -> BurstPlan {
       some(size_link(network, usual, links, start + at)) catch TooCostly(_) { none }
     })
 
-    for at, link in take sized { links[start + at] = take link else fail TooCostly {} }
+    spec (before, found) = (links, sized)
+    prove every at, made in found {
+      if made is some(link) { is_planned(network, usual, before, start + at, link) }
+    }
+
+    for at, link in take sized {
+      invariant links.size == before.size
+      invariant every place in starts[tier + 1]..links.size {
+        identical(links[place], before[place])
+      }
+
+      invariant every place in start..start + at {
+        is_planned(network, usual, before, place, links[place])
+      }
+
+      links[start + at] = take link else fail TooCostly {}
+    }
+
+    proof tier_is_planned(network, usual, tier, before, links)
   }
 
   var cost: Money = 0
@@ -55,18 +202,22 @@ pub fn dimension(network: Network, usual: Plan) -> BurstPlan {
 
 // Sizes the link at `place`, whose feeders are among `links` already.
 fn size_link(network: Network, usual: Plan, links: [BurstLink], place: Size) -> BurstLink {
+  claim if succeeds { is_sized_at(network, usual, place, result) }
+  claim if succeeds { has_figures(result) }
+  claim if succeeds and are_feeders_ready(network, links, place) {
+    has_loads(network, place, result) and is_settled(network, links, place, result.hourly)
+  }
+
   link = network.links[network.tiers.links[place]]
   has_feeders = network.tiers.has_feeders(place)
-  var loads = own_loads(network, place), bought = usual.links[place].equipment
+  loads = settle(network, links, place)
 
-  // For random traffic the method is Erlang B, so any other link keeps its usual size.
+  // For random traffic the method is Erlang B, so a link with no feeders keeps its usual size.
+  var bought = usual.links[place].equipment
   if has_feeders {
-    for feeder in network.tiers.feeder_starts[place]..network.tiers.feeder_starts[place + 1] {
-      add_overflow(links[feeder].loads(network, feeder), links[feeder].equipment, edit loads)
-    }
-
     modules = fewest_modules(link, loads, bought.modules)
     bought = equipment.buy(modules * link.module_size, link.module_size, link.price)
+    prove bought.modules == modules
   }
 
   outcomes = wilkinson.offer(loads, bought.circuits)
@@ -77,12 +228,41 @@ fn size_link(network: Network, usual: Plan, links: [BurstLink], place: Size) -> 
     worst_hour: worst,
     load: loads[worst],
     blocking: outcomes[worst].blocking,
+    hourly: proof_only(loads),
     settled_loads: if has_feeders { loads } else { [] },
   }
 }
 
-fn add_overflow(offered: [Load], feeder: Equipment, edit onto: [Load]) {
-  for hour, outcome in wilkinson.offer(offered, feeder.circuits) {
+// Returns a link's own traffic in each hour, plus the overflow of its feeders among `links`.
+fn settle(network: Network, links: [BurstLink], place: Size) -> List<Load> {
+  claim if are_feeders_ready(network, links, place) { is_settled(network, links, place, result) }
+  claim if not network.tiers.onto.has(place) { has_overflow(network, place, [], result) }
+
+  proof feeders_are_found(network, place)
+  var loads = own_loads(network, place)
+  if not network.tiers.has_feeders(place) { return loads }
+
+  first = network.tiers.feeder_starts[place]
+  feeders = links[first..network.tiers.feeder_starts[place + 1]]
+  for at, feeder in feeders {
+    invariant if are_feeders_ready(network, links, place) {
+      has_overflow(network, place, feeders[..at], loads)
+    }
+
+    spec before = loads
+    add_overflow(feeder.loads(network, first + at), feeder.equipment.circuits, edit loads)
+    proof feeder_is_added(network, place, feeders[..at + 1], before, loads)
+  }
+
+  loads
+}
+
+fn add_overflow(offered: [Load], circuits: Size, edit onto: [Load]) {
+  require offered.size == onto.size
+
+  claim is_added(old onto, onto, offered, circuits)
+
+  for hour, outcome in wilkinson.offer(offered, circuits) {
     onto[hour] = onto[hour].plus(outcome.overflow)
   }
 }
@@ -90,16 +270,24 @@ fn add_overflow(offered: [Load], feeder: Equipment, edit onto: [Load]) {
 // Any hour may be the one that decides, so each try takes them all. The search steps away from the
 // guess, ever farther, until it has passed the answer, and then halves the gap.
 fn fewest_modules(link: Link, loads: [Load], guess: Size) -> Size {
+  claim is_enough(result * link.module_size, loads, link)
+  claim not is_enough((result - 1) * link.module_size, loads, link)
+
   var too_few = guess - 1, enough = guess, step: Size = 1
   while not are_enough(enough, link, loads) {
     (too_few, enough, step) = (enough, enough + step, 2 * step)
   }
 
   while too_few >= 0 and are_enough(too_few, link, loads) {
+    invariant too_few < enough, step > 0, is_enough(enough * link.module_size, loads, link)
+
     (too_few, enough, step) = (max(too_few - step, -1), too_few, 2 * step)
   }
 
   while enough - too_few > 1 {
+    invariant too_few < enough, is_enough(enough * link.module_size, loads, link)
+    invariant not is_enough(too_few * link.module_size, loads, link)
+
     middle = (too_few + enough) / 2
     if are_enough(middle, link, loads) { enough = middle } else { too_few = middle }
   }
@@ -108,14 +296,22 @@ fn fewest_modules(link: Link, loads: [Load], guess: Size) -> Size {
 }
 
 fn are_enough(modules: Size, link: Link, loads: [Load]) -> Bool {
+  claim result == is_enough(modules * link.module_size, loads, link)
+
   outcomes = wilkinson.offer(loads, modules * link.module_size)
   outcomes.all(outcome => erlang.meets(outcome.blocking, link.target))
 }
 
 // Returns the hour with the most blocking, then the most load, and then the first.
 fn worst_hour(loads: [Load], outcomes: [Outcome]) -> Size {
+  require loads.size > 0, outcomes.size == loads.size
+
+  claim is_worst(loads, outcomes, result, loads.size)
+
   var worst: Size = 0
   for hour, outcome in outcomes {
+    invariant worst <= hour, is_worst(loads, outcomes, worst, hour)
+
     most = outcomes[worst].blocking
     is_heavier = loads[hour].mean > loads[worst].mean
     if outcome.blocking > most or (outcome.blocking == most and is_heavier) { worst = hour }

@@ -40,7 +40,7 @@ spec fn has_peak(sized: SizedLink) -> Bool {
     and identical(sized.load, sized.hourly[sized.busiest_hour])
 }
 
-spec fn is_busiest(erlangs: [F64], hour: Int) -> Bool {
+pub spec fn is_busiest(erlangs: [F64], hour: Int) -> Bool {
   0 <= hour < erlangs.size
     and not erlangs[hour].is_nan()
     and (every load in erlangs { not (load > erlangs[hour]) })
