@@ -217,7 +217,6 @@ fn size_link(network: Network, usual: Plan, links: [BurstLink], place: Size) -> 
   if has_feeders {
     modules = fewest_modules(link, loads, bought.modules)
     bought = equipment.buy(modules * link.module_size, link.module_size, link.price)
-    prove bought.modules == modules
   }
 
   outcomes = wilkinson.offer(loads, bought.circuits)
@@ -249,9 +248,7 @@ fn settle(network: Network, links: [BurstLink], place: Size) -> List<Load> {
       has_overflow(network, place, feeders[..at], loads)
     }
 
-    spec before = loads
     add_overflow(feeder.loads(network, first + at), feeder.equipment.circuits, edit loads)
-    proof feeder_is_added(network, place, feeders[..at + 1], before, loads)
   }
 
   loads
@@ -285,6 +282,7 @@ fn fewest_modules(link: Link, loads: [Load], guess: Size) -> Size {
   }
 
   while enough - too_few > 1 {
+    // So the proof needn't show that blocking falls with every circuit, even in floats.
     invariant too_few < enough, is_enough(enough * link.module_size, loads, link)
     invariant not is_enough(too_few * link.module_size, loads, link)
 

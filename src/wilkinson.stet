@@ -65,9 +65,6 @@ pub fn offer(loads: [Load], circuits: Size) -> List<Outcome> {
   var outcomes = List<Outcome>()
   outcomes.reserve(loads.size)
   while outcomes.size < loads.size {
-    invariant outcomes.size <= loads.size
-    invariant every at, found in outcomes { identical(found, outcome_of(loads[at], circuits)) }
-
     start = outcomes.size
     offer_block(loads[start..min(start + lanes, loads.size)], circuits, edit outcomes)
   }

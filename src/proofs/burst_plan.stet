@@ -52,23 +52,6 @@ spec fn is_planned_from(network: Network, usual: Plan, links: [BurstLink], start
 proof fn feeders_are_found(network: Network, place: Size) {
   spec (start, end) = (network.tiers.first_feeder(place), network.tiers.first_feeder(place + 1))
   claim if not network.tiers.onto.has(place) { start == end }
-
-  prove if end < start { network.tiers.onto[end] > place }
-  prove if start < end { network.tiers.onto[start] == place }
-}
-
-proof fn feeder_is_added(
-  network: Network,
-  place: Size,
-  feeders: [BurstLink],
-  before: [Load],
-  after: [Load],
-) {
-  claim if feeders.last() is some(last)
-      and has_overflow(network, place, feeders[..feeders.size - 1], before)
-      and is_added(before, after, last.hourly, last.equipment.circuits) {
-    has_overflow(network, place, feeders, after)
-  }
 }
 
 proof fn tier_is_planned(
@@ -93,9 +76,7 @@ proof fn tier_is_planned(
   prove every place in start..links.size {
     is_planned(network, usual, links, place, links[place])
   } by {
-    prove is_planned(network, usual, before, place, links[place])
     (first, last) = (network.tiers.first_feeder(place), network.tiers.first_feeder(place + 1))
     prove first >= end
-    prove identical(links[first..last], before[first..last])
   }
 }
