@@ -13,7 +13,7 @@ None.
 7. The report tells me which figures rest on overflow, and that those are approximate.
 8. With `--bursts`, every link meets its target in every hour, bursts included, and would miss it in some hour with one module fewer.
 9. A link that takes no overflow gets the same circuits and cost with `--bursts` as without it.
-10. A run without `--bursts` owes nothing to it: neither a byte of its report, nor any of its time.
+10. Without `--bursts`, every report is what it was before there was such an option, and as fast.
 
 ## Other rules
 - A link has at most one overflow link, which may have one of its own. Any number of links may overflow onto the same one.

@@ -5,6 +5,7 @@ Sizes telephone links. Give it each link's hourly traffic, overflow route, equip
     stet release -o out/trunks
     out/trunks examples/city.csv
     out/trunks --target 0.001 < examples/city.csv
+    out/trunks --bursts examples/city.csv
 
 It exits with 1 if it refuses the network, with 2 for a wrong option or a file that it can't read, and with 3 if output was lost.
 
@@ -63,6 +64,28 @@ north-east           ~0.00  10:00         ~0.00                  1  north-tandem
 
 The second table has the most damaging loss first. `erlang-hours` is the traffic that the network would lose in all the hours, beyond what it loses anyway, and `erlangs` is the part in the worst hour. `worst hit` is the link that blocks most of those that would miss their targets.
 
+## Allowing for bursts
+Use `--bursts` (`-b`) if any link takes overflow. Without it, overflow is treated as random traffic, and such a link may come out far too small. Here 100 erlangs on 97 circuits overflow onto a link that would get 17 circuits, and would really block 17%:
+
+```
+Links         2
+Circuits      129
+Cost          5,480.00
+For bursts    +15 circuits, +750.00
+Busiest hour  10:00, with 100.00 erlangs
+
+Sizes, with each link's load and blocking in its worst hour
+link    overflow  modules  circuits  extra     cost  busiest hour  worst hour  erlangs  peakedness  blocking  target
+direct  final      97 x 1        97     +0  3880.00  10:00         10:00        100.00        1.00    9.493%     10%
+final   -          32 x 1        32    +15  1600.00  10:00         10:00         ~9.49       ~4.85   ~0.828%      1%
+```
+
+The option plans by Wilkinson's equivalent random method, which follows each load's variance as well as its mean, in outages too. **It's still approximate**, since those two don't say everything about overflow. A load under 0.001 erlangs counts as random, so a link may need many more circuits just above that than just below. NOTES.md has the formulas, and examples/city-bursts.txt is a whole report.
+
+- `For bursts` and `extra` are the circuits and cost beyond those of the plan without the option. They can be negative, since a larger link passes on less.
+- `worst hour` is the one with the most blocking, which may be quieter than the busiest, but burstier. The erlangs, peakedness and blocking are that hour's.
+- `peakedness` is the load's variance over its mean. It's 1 for random traffic.
+
 ## Speed
 On four cores, for the whole run:
 
@@ -73,6 +96,8 @@ On four cores, for the whole run:
 | 200,000 links with random routes, 24 hours, up to 100 erlangs each | 0.5 s | 91 MB |
 | 5,000 links in one chain, 24 hours, about 100 erlangs each at a target of 0.9 | 0.6 s | under 15 MB |
 
+With `--bursts`, the 100,000 links take 1.2 s and 175 MB, or 3 s without AVX-512. The 200,000 take 0.5 s and 205 MB, and the chain 2 s. A hub with a billion erlangs in each of 168 hours and 5,000 feeders takes 12 s.
+
 A chain's time grows with the square of its length if every loss is felt to its end, so 20,000 such links take about 14 s. Sizing takes a step for each circuit, which is about 2 s for a billion. If such a link overflows onto one that has an idle hour, it can take that for every 64 hours of traffic. A file is read in pieces, on all cores. Input from a pipe is first read whole, and a file with a line break in a cell is read whole and on one core.
 
 The calculation takes four shortcuts:
@@ -81,7 +106,11 @@ The calculation takes four shortcuts:
 - An outage is followed only in the hours that cheap bounds pick (src/screen.stet), and in more if the rest could change a figure or the order of the table (src/outage.stet).
 - An outage skips the recurrence for a load whose blocking is too small for a float (`unblocked_load` in src/erlang.stet).
 
+The method for bursts takes only the first and the last. Its formulas are rearranged so that they keep their digits at a billion erlangs (src/wilkinson.stet).
+
 ## How far to trust it
+The first three lists are about a run without `--bursts`, though the input is read in the same way with it.
+
 **Proved**
 
 These hold whenever the program makes a plan. That it makes one for every valid network, and doesn't stop instead, is only tested.
@@ -105,4 +134,20 @@ These hold whenever the program makes a plan. That it makes one for every valid 
 - One huge module or hour doesn't make a large network slow (test/slips.py).
 - Reading the rest of the input, and the report, including its marks on approximate figures. Scripts check the built program's report against separate calculations, on 5,000 links and on links of a billion erlangs, and that a file gets the same report in pieces as it does whole.
 
-The main claims are on `dimension` in src/plan.stet. src/proofs/ has only what their proofs need.
+**Proved with `--bursts`**
+
+These too hold whenever the program makes a plan. Blocking and overflow here are those of the rearranged method, in floats, for one link and hour at a time (`outcome_of` in src/wilkinson.stet). That shares its equivalent group, its shortcuts and its last step with the code, so only tests show that it's the method in NOTES.md.
+
+- A link that others overflow onto meets its target in every hour, to within one part in 10^12, and would miss it in some hour with one module fewer. Its modules are its own kind, at its own price, and the total cost is the sum of the links'.
+- Any other link has just the circuits and cost that it has in the plan without the option, where it's proved to meet the same rule by Erlang B.
+- A link's load has its own traffic, plus the mean and variance of each feeder's overflow, counted once, at that feeder's size in this plan.
+- No hour blocks more than a link's worst hour, ties go to the most load and then to the first, and the load and blocking in the plan are that hour's. Its busiest hour is the first with the most load.
+- Each SIMD lane gives just what one load does alone. No overflow is negative or smoother than random traffic, and no hour of an outage has a negative loss.
+
+**Only tested with `--bursts`**
+- Circuit counts equal those of a version that uses the formulas as they're written (src/plain_bursts.tests), and loads and blocking agree with it to 8 digits. Outages agree with working out the whole network again without the link.
+- The built program's sizes and outages on links of a billion erlangs agree with those formulas in 60 digits (test/heavy_bursts.py).
+- A link whose feeders are all idle keeps its usual size.
+- The report, its differences from the plan without the option, and that 100,000 links take under a minute.
+
+The main claims are on `dimension` in src/plan.stet and in src/burst_plan.stet. src/proofs/ has only what their proofs need.
