@@ -10,10 +10,13 @@ None.
 4. The circuit counts are the ones that a plain calculation gives, one link and one hour at a time.
 5. Overflow routes that loop are refused, and no others are refused as a loop.
 6. Traffic never vanishes: with or without a lost link, what's offered is either carried or counted as lost.
-7. The report tells me which figures rest on overflow, and that those are approximate.
+7. The report tells me which figures rest on overflow, and that those are approximate. So does the CSV that takes its place.
 8. With `--bursts`, every link meets its target in every hour, bursts included, and would miss it in some hour with one module fewer.
 9. A link that takes no overflow gets the same circuits and cost with `--bursts` as without it.
 10. Without `--bursts`, every report is what it was before there was such an option, and as fast.
+11. Every link has the same circuits and cost in the CSV as in the report with the same options, and those two columns add up to that report's totals.
+12. Read back as CSV, the output of `--csv` has one row for each link, with its name intact and a cell for each heading.
+13. Without `--csv`, every report is what it was before there was such an option.
 
 ## Other rules
 - A link has at most one overflow link, which may have one of its own. Any number of links may overflow onto the same one.
@@ -28,7 +31,7 @@ None.
 - A link's busiest hour is the one with the most load, including overflow. The network's is the one with the most of the links' own traffic. The first hour wins a tie, and the network's totals tie if they're within one part in 10^15.
 - An outage's worst hour is the first of those that tie, and its worst hit link is the first on the overflow route of those that tie.
 - Sizes are listed in the input's order, and so are losses that tie.
-- Blocking is shown as a percentage with 3 decimal places, or with as many as the longest target has.
+- In the report, blocking is shown as a percentage with 3 decimal places, or with as many as the longest target has.
 - A loop is refused even if it would carry no traffic.
 - Names are case-sensitive, and spaces around a cell's text are ignored. A space outside a cell's quotes is refused, and so is a line that has only spaces. No two links, and no two hours, may have the same name.
 - Blank traffic is refused, and not taken as 0. So is a file with no links.
@@ -40,5 +43,11 @@ With `--bursts`:
 - An hour with no load has no blocking, and a peakedness of 1.
 - A link's worst hour is the one with the most blocking, then the most load, and then the first. Blocking that's too small for a float, below about 10^-308, ties at 0. Its busiest hour is still the one with the most load, in this plan.
 - A lost link passes on its load's mean and variance, so one that's offered under 0.001 erlangs passes them on as random. If the network then loses less in some hour, that hour's extra loss counts as 0. A link along the way may pass on less than usual.
-- `For bursts` and `extra` are differences from the plan without the option, and may be negative. They always have a sign, zero has +, and the word is "circuits" even for one.
+- `For bursts` and `extra` are differences from the plan without the option, and may be negative. In the report they always have a sign, zero has +, and the word is "circuits" even for one.
 - A network is refused if the cost of either plan is too large to add up.
+
+With `--csv`:
+- A number can't carry the report's `~`, so rule 7 is kept in `note`. Just the links that are marked in the report's sizes have the remark `approximate: figures rest on overflow`. That includes one whose feeders are all idle.
+- A row with both remarks has `no traffic` first, and then a semicolon and a space.
+- A name is written as it was read, so without the spaces around it. Nothing in it is escaped, not even a control character or a leading `=`.
+- A carriage return counts as a line break, so a cell that holds one is put in quotes.
