@@ -13,6 +13,7 @@ import ./outage
 import ./pieces
 import ./plan
 import ./report { Report }
+import ./sheet
 
 // Sizes telephone links for a blocking target, allowing for overflow between them.
 // FILE is CSV, with the header link,overflow,module,price,target and then a name for each hour.
@@ -22,10 +23,11 @@ data Options {
   file: cli.File?,
   target: Target = 0.01,  // the share of calls that may be blocked, for links whose target is blank
   bursts: Bool,           // allow for bursts of overflow, by a method that's still approximate
+  csv: Bool,              // print the sizes as CSV, for a spreadsheet, in place of the report
 }
 
 Options is cli.Cli {
-  file as "FILE", target as "-t --target SHARE", bursts as "-b --bursts"
+  file as "FILE", target as "-t --target SHARE", bursts as "-b --bursts", csv as "-c --csv"
 }
 
 table Exit    | code: u8 {
@@ -68,14 +70,21 @@ fn print(written: Report) -> u8 {
     piece => written.bytes(piece),
     (edit _, take bytes) => io.write_stdout(bytes),
   ) catch e {
-    return if e.reason is :closed {
-      Exit.pipe_closed.code
-    } else {
-      stop(:output_lost, "output was lost: {e}")
-    }
+    return stop_printing(e)
   }
 
   0
+}
+
+fn print_sheet(text: Str) -> u8 {
+  io.write_stdout(text) catch e { return stop_printing(e) }
+
+  0
+}
+
+fn stop_printing(error: io.Error) -> u8 {
+  if error.reason is :closed { return Exit.pipe_closed.code }
+  stop(:output_lost, "output was lost: {error}")
 }
 
 fn run(options: Options) -> u8 {
@@ -84,9 +93,12 @@ fn run(options: Options) -> u8 {
   sized = plan.dimension(network)
   if options.bursts {
     bursts = burst_plan.dimension(network, sized)
+    if options.csv { return print_sheet(sheet.text(network, sized, bursts)) }
     losses = burst_outage.each_link(network, bursts)
     return print(Report.new(network, network.total_traffic(), sized, losses, bursts))
   }
+
+  if options.csv { return print_sheet(sheet.text(network, sized)) }
 
   // The total has to be added up in order, on one core, so the others get on with the outages.
   (offered, outages) =

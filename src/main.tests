@@ -32,7 +32,7 @@ test "a network that's refused gets a reason and no report" with scenarios {
     ("a,,1,50000000000000000,,1", "the equipment's cost is too large to add up"),
   )
 
-  arguments = each("", "--bursts")
+  arguments = each("", "--bursts", "--csv", "--bursts --csv")
   with_tool(() => {
     expect run_command(arguments, input: header + rows)
       == CommandResult { exit_code: 1, stderr: "trunks: {reason}\n" }
@@ -269,4 +269,114 @@ test "--bursts adds nothing to a network with no overflow" with scenarios {
         Bursts of overflow are allowed for by the equivalent random method.
       """,
   )
+}
+
+test "the help has --csv" with scenarios {
+  with_tool(() => { expect run_command("--help").stdout.contains("-c, --csv") })
+}
+
+test "--csv prints just the sizes" with scenarios {
+  expect_report(
+    "--csv",
+    """
+      link,overflow,module,price,target,09:00,10:00,20:00
+      north-south,,24,900,0.1,38.5,46.2,22.4
+      backbone,,30,2100.50,0.005,61,74.4,48
+      island,,12,640,,2.1,3.4,5.5
+      """,
+    """
+      link,overflow,modules,module,circuits,cost,busiest hour,erlangs,blocking,target,note
+      north-south,,2,24,48,1800.00,10:00,46.20,0.086681662,0.1,
+      backbone,,4,30,120,8402.00,10:00,74.40,0.000000283,0.005,
+      island,,1,12,12,640.00,20:00,5.50,0.006566485,0.01,
+      """,
+  )
+}
+
+test "--csv remarks on a link with no traffic" with scenarios {
+  expect_report(
+    "--csv",
+    """
+      link,overflow,module,price,target,10:00,14:00
+      spare,,24,900,,0,0
+      small,,1,40,0.2,0,1
+      """,
+    """
+      link,overflow,modules,module,circuits,cost,busiest hour,erlangs,blocking,target,note
+      spare,,0,24,0,0.00,10:00,0.00,0.000000000,0.01,no traffic
+      small,,2,1,2,80.00,14:00,1.00,0.200000000,0.2,
+      """,
+  )
+}
+
+test "--csv quotes the names that need it" with scenarios {
+  expect_report(
+    "--csv",
+    """
+      link,overflow,module,price,target,"Mon, 10:00","the ""late"" hour"
+      "Leeds, north",,24,900,,10,12
+      "the ""old"" cable",,1,15.25,,3,2
+        Zürich west  ,,30,1250,0.02,21.5,4
+      "two
+      lines",,12,640,,5,5
+      """,
+    """
+      link,overflow,modules,module,circuits,cost,busiest hour,erlangs,blocking,target,note
+      "Leeds, north",,1,24,24,900.00,"the ""late"" hour",12.00,0.000787786,0.01,
+      "the ""old"" cable",,8,1,8,122.00,"Mon, 10:00",3.00,0.008132439,0.01,
+      Zürich west,,1,30,30,1250.00,"Mon, 10:00",21.50,0.016829665,0.02,
+      "two
+      lines",,1,12,12,640.00,"Mon, 10:00",5.00,0.003441188,0.01,
+      """,
+  )
+}
+
+test "--csv gains the columns of --bursts" with scenarios {
+  expect_report(
+    "--bursts --csv",
+    """
+      link,overflow,module,price,target,10:00,20:00
+      direct,,1,40,0.1,100,60
+      island,,12,640,,3.4,5.5
+      spare,,24,900,,0,0
+      """,
+    """
+      link,overflow,modules,module,circuits,extra,cost,busiest hour,worst hour,erlangs,peakedness,blocking,target,note
+      direct,,97,1,97,0,3880.00,10:00,10:00,100.00,1.00,0.094931873,0.1,
+      island,,1,12,12,0,640.00,20:00,20:00,5.50,1.00,0.006566485,0.01,
+      spare,,0,24,0,0,0.00,10:00,10:00,0.00,1.00,0.000000000,0.01,no traffic
+      """,
+  )
+}
+
+test "-c reads a file, and gives targets as shares with no trailing zeros" with scenarios {
+  links = """
+    link,overflow,module,price,target,am,pm
+    national,,120,4200.5,0.000000001,2500,1800.25
+    half,,1,0,0.500,1,1
+    usual,,30,1250,,9,15.2
+    """
+  expected = """
+    link,overflow,modules,module,circuits,cost,busiest hour,erlangs,blocking,target,note
+    national,,24,120,2880,100812.00,am,2500.00,0.000000000,0.000000001,
+    half,,1,1,1,0.00,am,1.00,0.500000000,0.5,
+    usual,,1,30,30,1250.00,pm,15.20,0.000269450,0.001,
+    """
+
+  scenarios.run(main, autostart: false, files: [("links.csv", "{links}\n")], () => {
+    expect run_command("-c -t 0.0010 links.csv") == CommandResult { stdout: "{expected}\n" }
+  })
+}
+
+test "--csv prints no header for a loop or a missing file" with scenarios {
+  with_tool(() => {
+    looped = "link,overflow,module,price,target,10:00\na,b,24,900,,10\nb,a,24,900,,12\n"
+    expect run_command("--csv", input: looped) == CommandResult {
+      exit_code: 1,
+      stderr: "trunks: line 2: overflow routes loop: a -> b -> a\n",
+    }
+
+    expect run_command("--csv missing.csv")
+      == CommandResult { exit_code: 2, stderr: "trunks: \"missing.csv\": no such file or folder\n" }
+  })
 }
