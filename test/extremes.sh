@@ -8,6 +8,10 @@ header=link,overflow,module,price,target,noon
 printf '%s\nhuge,,1,1,0.01,1000000000\n' "$header" | "$PROGRAM" > out
 grep -q '^Circuits  *990,000,099$' out
 
+# Even so large a number is bare in the CSV.
+printf '%s\nhuge,,1,1,0.01,1e9\n' "$header" | "$PROGRAM" --csv > out
+grep -qx 'huge,,990000099,1,990000099,990000099.00,noon,1000000000.00,0.010000000,0.01,' out
+
 # One hour of the hub's has ten million erlangs, and 5,000 links overflow onto it.
 awk 'BEGIN {
   printf "link,overflow,module,price,target"; for (h = 1; h <= 168; h++) printf "," h
@@ -33,8 +37,10 @@ test ! -s out
 grep -q 'line 2: overflow routes loop: 1 -> 2 -> 3' err
 
 if [ -w /dev/full ]; then
-  code=0
-  chain "" | "$PROGRAM" > /dev/full 2> err || code=$?
-  test "$code" = 3
-  grep -q 'output was lost' err
+  for option in "" --csv; do
+    code=0
+    chain "" | "$PROGRAM" $option > /dev/full 2> err || code=$?
+    test "$code" = 3
+    grep -q 'output was lost' err
+  done
 fi
