@@ -52,7 +52,25 @@ type Row {
   is_approximate: Bool,
 }
 
+// The row has the equipment at this place in the plan that was asked for.
+spec fn has_equipment(row: Row, usual: Plan, bursts: BurstPlan?, place: Int) -> Bool {
+  plain = usual.links.get(place) else return false
+  wanted = if bursts is some(sized) { sized.links.get(place)?.equipment } else { plain.equipment }
+  wanted is some(bought)
+    and identical(row.equipment, bought)
+    and row.extra_circuits == bought.circuits - plain.equipment.circuits
+}
+
 fn Row.new(network: Network, usual: Plan, bursts: BurstPlan?, link: Size) -> Row {
+  // The plans are in another order than the input, but a row never has another link's equipment.
+  claim result.link == link, network.tiers.links.has(link)
+  claim every at, planned in network.tiers.links {
+    if planned == link { has_equipment(result, usual, bursts, at) }
+  }
+
+  // Just the links that take overflow are called approximate.
+  claim result.is_approximate == network.links.any(feeder => feeder.overflow == link)
+
   place = network.tiers.places[link]
   plain = usual.links[place]
   is_approximate = network.tiers.has_feeders(place)
