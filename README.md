@@ -6,6 +6,7 @@ Sizes telephone links. Give it each link's hourly traffic, overflow route, equip
     out/trunks examples/city.csv
     out/trunks --target 0.001 < examples/city.csv
     out/trunks --bursts examples/city.csv
+    out/trunks --csv examples/city.csv > sizes.csv
 
 It exits with 1 if it refuses the network, with 2 for a wrong option or a file that it can't read, and with 3 if output was lost.
 
@@ -86,6 +87,25 @@ The option plans by Wilkinson's equivalent random method, which follows each loa
 - `worst hour` is the one with the most blocking, which may be quieter than the busiest, but burstier. The erlangs, peakedness and blocking are that hour's.
 - `peakedness` is the load's variance over its mean. It's 1 for random traffic.
 
+## Sizes for a spreadsheet
+`--csv` (`-c`) prints the sizes as CSV in place of the report, with a row for each link in the input's order:
+
+```
+link,overflow,modules,module,circuits,cost,busiest hour,erlangs,blocking,target,note
+north-south,north-tandem,2,24,48,1800.00,10:00,46.20,0.086681662,0.1,
+north-east,north-tandem,2,24,48,1800.00,14:00,23.80,0.000004422,0.1,
+north-tandem,backbone,1,30,30,1250.00,10:00,16.50,0.000865102,0.01,approximate: figures rest on overflow
+airport-city,backbone,2,24,48,1800.00,20:00,41.30,0.039536372,0.05,
+backbone,,4,30,120,8402.00,10:00,74.42,0.000000286,0.005,approximate: figures rest on overflow
+island,,1,12,12,640.00,20:00,5.50,0.006566485,0.01,
+```
+
+- `modules` is how many to buy, and `module` is the circuits in one.
+- Numbers are bare, so a spreadsheet can add them up. `blocking` and `target` are shares, as in the input, and not percentages.
+- `note` says `no traffic` if a link gets no circuits. It says `approximate` where the report would have a `~`: that link takes overflow, so its load and blocking are approximate, and so are its size and cost.
+- With `--bursts`, the rows give that plan, and gain the columns `extra`, `worst hour` and `peakedness`. Use it before you order, if any link takes overflow.
+- Names are written as they were read, in UTF-8, and in quotes if they hold a comma, a quote or a line break. A spreadsheet may take a name such as `=1+1` for a formula, or `3-4` for a date, so import the columns of names as text.
+
 ## Speed
 On four cores, for the whole run:
 
@@ -97,6 +117,8 @@ On four cores, for the whole run:
 | 5,000 links in one chain, 24 hours, about 100 erlangs each at a target of 0.9 | 0.6 s | under 15 MB |
 
 With `--bursts`, the 100,000 links take 1.2 s and 175 MB, or 3 s without AVX-512. The 200,000 take 0.5 s and 205 MB, and the chain 2 s. A hub with a billion erlangs in each of 168 hours and 5,000 feeders takes 12 s.
+
+`--csv` works out no outages, so the 100,000 links take 0.2 s, or 0.5 s with `--bursts`.
 
 A chain's time grows with the square of its length if every loss is felt to its end, so 20,000 such links take about 14 s. Sizing takes a step for each circuit, which is about 2 s for a billion. If such a link overflows onto one that has an idle hour, it can take that for every 64 hours of traffic. A file is read in pieces, on all cores. Input from a pipe is first read whole, and a file with a line break in a cell is read whole and on one core.
 
@@ -149,5 +171,12 @@ These too hold whenever the program makes a plan. Blocking and overflow here are
 - The built program's sizes and outages on links of a billion erlangs agree with those formulas in 60 digits (test/heavy_bursts.py).
 - A link whose feeders are all idle keeps its usual size.
 - The report, its differences from the plan without the option, and that 100,000 links take under a minute.
+
+**Proved with `--csv`**
+- The equipment that's picked for a link's row is that link's own, from the plan that the CSV is given, and `extra` is its circuits less those of the plan without `--bursts`. Just the links that others overflow onto are picked to be called approximate. Writing all that into the cells is only tested.
+
+**Only tested with `--csv`**
+- Each row has the figures of the report with the same options, and a remark where that has a `~`. The circuits and costs add up to the report's totals, on 100,000 links too (test/national_csv.py).
+- Read back as CSV, there's one row for each link, with its name intact and a cell for each heading.
 
 The main claims are on `dimension` in src/plan.stet and in src/burst_plan.stet. src/proofs/ has only what their proofs need.
