@@ -131,40 +131,41 @@ The calculation takes four shortcuts:
 The method for bursts takes only the first and the last. Its formulas are rearranged so that they keep their digits at a billion erlangs (src/wilkinson.stet).
 
 ## How far to trust it
+The proofs are about the plan that's worked out, and hold whenever the program makes one. That it makes one for every valid network is only tested. So is printing it, and most of reading the input.
+
 The first three lists are about a run without `--bursts`, though the input is read in the same way with it.
 
 **Proved**
-
-These hold whenever the program makes a plan. That it makes one for every valid network, and doesn't stop instead, is only tested.
-
-- Each link in the plan meets its target in every hour, the quiet ones too, and would miss it in its busiest hour with one module fewer. That's judged by a plain recurrence (src/recurrence.stet), which takes one link and hour at a time from the first circuit, in floats, and allows the target one part in 10^12. It rounds a load or a blocking below 10^-12 up to that. Its agreement with the textbook formula is only tested.
-- The load that a link is sized for is its own traffic plus the overflow of each link that overflows onto it, counted once, at that link's size in the plan. This stops at two shortcuts: overflow comes from a late start, and is left out in hours that `quiet_load` calls quiet. That those change no more than a last bit is only tested.
-- Each SIMD lane of the recurrence gives just what the plain one does for one load, from the same start, and in sizing its answer gets back to the right link and hour.
-- A link's circuits are whole modules of its own size, and cost exactly their number times its own price. The total cost is the sum. A link's busiest hour is the first with the most load, as that's calculated in floats.
-- No network that's accepted has an overflow loop, and a loop that's found is a real one. Every link has just one place in the plan. Reading the routes from the file, and naming the loop's links, are only tested.
-- If the fast reader takes a row, each hour gets the number in its own cell. Traffic reads back as it was stored, packed or not, even after pieces of the file are joined. Turning 16 bits into erlangs isn't proved to be a division by 100, but a test tries all 65,536 values. Cutting the file into rows, and handing them on to the network, are only tested.
-- In an outage, a link that's offered extra traffic never passes on a negative amount. How much it's offered and passes on is only tested.
-- The screen's steps for loads, surges and spare circuits round to the safe side. That leaves out the spare circuits of a link that's under half full, and a remaining surge below 10^-18. Those, and that the steps add up to a true bound, are only tested.
+- Each link meets its target in every hour, to within one part in 10^12, and would miss it in its busiest hour with one module fewer. That's judged by a plain recurrence in floats, for one link and hour at a time (src/recurrence.stet), which counts a load or a blocking below 10^-12 as 10^-12. That it agrees with the textbook formula is only tested.
+- A link is sized for its own traffic plus the overflow of its *feeders*, the links that overflow onto it. Each feeder is counted once, at its size in the plan. Its overflow is worked out with the first two shortcuts above, and that they change no more than a last bit is only tested.
+- Working out many loads side by side, in SIMD lanes, gives just what each would give alone from the same start. In sizing, each answer gets back to the right link and hour.
+- A link's circuits are whole modules of its own size, and it costs exactly its modules times its own price. The total cost is the sum of the links'.
+- A link's busiest hour is the first with the most load, as that's calculated in floats.
+- No network that's accepted has an overflow loop, and a loop that's found is a real one. Naming the loop's links is only tested.
+- Every link is in the plan just once.
+- When a row is read the fast way, which is for plain numbers such as `46.25`, each hour gets the number in its own cell. Storing traffic doesn't change it. That leaves out turning hundredths back into erlangs, where a test tries all 65,536 values.
+- When a link is lost, no link on its route passes on a negative amount of extra traffic, since that counts as 0. Some of the steps that pick which hours to follow round to the safe side (src/screen.stet). The figures in the table of losses are only tested.
 
 **Checked on every run**
-- The blocking that's worked out with a late start, for the report and for overflow, meets the link's target too. None is worked out for a quiet hour, which the proof covers.
+- The blocking that's reported for a size, or used for its overflow, meets the link's target, even though it comes from a shortcut. If it didn't, the program would stop with no report.
 
 **Only tested**
 - Circuit counts equal those of a textbook version (src/plain.tests). Loads and blocking agree with it to 11 digits, in every hour.
 - The effect of losing a link agrees in every hour with working out the whole network again without it, and no traffic vanishes.
-- The shortcuts change nothing: the report's tables equal those of a version that takes none (src/exhaustive.tests). Each shortcut's bound is also tested by itself, on links of a billion erlangs and less. The one known exception is that a late start changes the last bit of the blocking for about one load in a billion.
-- One huge module or hour doesn't make a large network slow (test/slips.py).
+- The shortcuts change nothing: the report's tables equal those of a version that takes none (src/exhaustive.tests). Each shortcut's bound is also tested by itself, on links of a billion erlangs and less. The one known exception is that the first shortcut changes the last bit of the blocking for about one load in a billion.
+- One module or hour of 30 million doesn't make a network of 3,000 links slow (test/slips.py). That network has no idle hours. With them, a slip can take minutes, as Speed explains.
 - Reading the rest of the input, and the report, including its marks on approximate figures. Scripts check the built program's report against separate calculations, on 5,000 links and on links of a billion erlangs, and that a file gets the same report in pieces as it does whole.
 
 **Proved with `--bursts`**
 
-These too hold whenever the program makes a plan. Blocking and overflow here are those of the rearranged method, in floats, for one link and hour at a time (`outcome_of` in src/wilkinson.stet). That shares its equivalent group, its shortcuts and its last step with the code, so only tests show that it's the method in NOTES.md.
+Here blocking and overflow are judged by the program's own form of Wilkinson's method, for one link and hour at a time (`outcome_of` in src/wilkinson.stet). It shares most of its formulas and its shortcuts with the code, so the proofs wouldn't catch a mistake in those. That it's the method in NOTES.md is only tested.
 
-- A link that others overflow onto meets its target in every hour, to within one part in 10^12, and would miss it in some hour with one module fewer. Its modules are its own kind, at its own price, and the total cost is the sum of the links'.
+- A link that has feeders meets its target in every hour, to within one part in 10^12, and would miss it in some hour with one module fewer. Its modules are its own kind, at its own price, and the total cost is the sum of the links'.
 - Any other link has just the circuits and cost that it has in the plan without the option, where it's proved to meet the same rule by Erlang B.
 - A link's load has its own traffic, plus the mean and variance of each feeder's overflow, counted once, at that feeder's size in this plan.
 - No hour blocks more than a link's worst hour, ties go to the most load and then to the first, and the load and blocking in the plan are that hour's. Its busiest hour is the first with the most load.
-- Each SIMD lane gives just what one load does alone. No overflow is negative or smoother than random traffic, and no hour of an outage has a negative loss.
+- Working out many hours side by side gives just what each would give alone.
+- No overflow is negative or smoother than random traffic, and no hour of an outage has a negative loss. That's because a figure below those limits is raised to them, so it doesn't show that the figure is right.
 
 **Only tested with `--bursts`**
 - Circuit counts equal those of a version that uses the formulas as they're written (src/plain_bursts.tests), and loads and blocking agree with it to 8 digits. Outages agree with working out the whole network again without the link.
@@ -173,9 +174,11 @@ These too hold whenever the program makes a plan. Blocking and overflow here are
 - The report, its differences from the plan without the option, and that 100,000 links take under a minute.
 
 **Proved with `--csv`**
-- The equipment that's picked for a link's row is that link's own, from the plan that the CSV is given, and `extra` is its circuits less those of the plan without `--bursts`. Just the links that others overflow onto are picked to be called approximate. Writing all that into the cells is only tested.
+- A row is made from its own link's modules, circuits and cost, and never another's. `extra` is the difference between that link's circuits in the two plans.
+- A row counts as approximate if its link has feeders, and not otherwise.
 
 **Only tested with `--csv`**
+- The options choose the right plan, and each figure and remark is written in the right cell.
 - Each row has the figures of the report with the same options, and a remark where that has a `~`. The circuits and costs add up to the report's totals, on 100,000 links too (test/national_csv.py).
 - Read back as CSV, there's one row for each link, with its name intact and a cell for each heading.
 
