@@ -24,3 +24,4 @@ north-east           ~0.01  10:00         ~0.01                  1  north-tandem
 
 ~ Overflow figures are approximate, and so are the sizes and costs that follow from them.
   Bursts of overflow are allowed for by the equivalent random method.
+  A link that takes overflow may still block several times its target.

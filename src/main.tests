@@ -97,6 +97,7 @@ test "--bursts enlarges a link that takes overflow" with scenarios {
 
       ~ Overflow figures are approximate, and so are the sizes and costs that follow from them.
         Bursts of overflow are allowed for by the equivalent random method.
+        A link that takes overflow may still block several times its target.
       """,
   )
 }
@@ -128,6 +129,7 @@ test "a link's worst hour needn't be its busiest" with scenarios {
 
       ~ Overflow figures are approximate, and so are the sizes and costs that follow from them.
         Bursts of overflow are allowed for by the equivalent random method.
+        A link that takes overflow may still block several times its target.
       """,
   )
 }
@@ -162,6 +164,7 @@ test "a larger link passes on less, so the next may shrink" with scenarios {
 
       ~ Overflow figures are approximate, and so are the sizes and costs that follow from them.
         Bursts of overflow are allowed for by the equivalent random method.
+        A link that takes overflow may still block several times its target.
       """,
   )
 }
@@ -202,6 +205,7 @@ test "a trace of overflow counts as random" with scenarios {
 
       ~ Overflow figures are approximate, and so are the sizes and costs that follow from them.
         Bursts of overflow are allowed for by the equivalent random method.
+        A link that takes overflow may still block several times its target.
       """,
   )
 }
@@ -236,6 +240,7 @@ test "an outage that loses less than usual loses nothing" with scenarios {
 
       ~ Overflow figures are approximate, and so are the sizes and costs that follow from them.
         Bursts of overflow are allowed for by the equivalent random method.
+        A link that takes overflow may still block several times its target.
       """,
   )
 }
@@ -267,6 +272,7 @@ test "--bursts adds nothing to a network with no overflow" with scenarios {
 
       ~ Overflow figures are approximate, and so are the sizes and costs that follow from them.
         Bursts of overflow are allowed for by the equivalent random method.
+        A link that takes overflow may still block several times its target.
       """,
   )
 }
@@ -379,4 +385,73 @@ test "--csv prints no header for a loop or a missing file" with scenarios {
     expect run_command("--csv missing.csv")
       == CommandResult { exit_code: 2, stderr: "trunks: \"missing.csv\": no such file or folder\n" }
   })
+}
+
+test "the report warns that --bursts may still leave a link short" with scenarios {
+  expect_report(
+    "--bursts",
+    """
+      link,overflow,module,price,target,10:00
+      direct,final,24,900,0.01,300
+      final,,1,50,0.01,5
+      """,
+    """
+      Links         2
+      Circuits      352
+      Cost          13,400.00
+      For bursts    +4 circuits, +200.00
+      Busiest hour  10:00, with 305.00 erlangs
+
+      Sizes, with each link's load and blocking in its worst hour
+      link    overflow  modules  circuits  extra      cost  busiest hour  worst hour  erlangs  peakedness  blocking  target
+      direct  final     14 x 24       336     +0  12600.00  10:00         10:00        300.00        1.00    0.278%      1%
+      final   -          16 x 1        16     +4    800.00  10:00         10:00         ~5.83       ~2.01   ~0.886%      1%
+
+      Losing a link: the extra traffic that's lost, and the other links that then miss their targets
+      link    erlang-hours  worst hour  erlangs  links over target  worst hit  blocking
+      direct       ~289.00  10:00       ~289.00                  1  final      ~94.772%
+      final          ~5.78  10:00         ~5.78                  0  -                 -
+
+      ~ Overflow figures are approximate, and so are the sizes and costs that follow from them.
+        Bursts of overflow are allowed for by the equivalent random method.
+        A link that takes overflow may still block several times its target.
+      """,
+  )
+}
+
+test "so does the CSV" with scenarios {
+  expect_report(
+    "--bursts --csv",
+    """
+      link,overflow,module,price,target,10:00
+      direct,final,24,900,0.01,300
+      final,,1,50,0.01,5
+      """,
+    """
+      link,overflow,modules,module,circuits,extra,cost,busiest hour,worst hour,erlangs,peakedness,blocking,target,note
+      direct,final,14,24,336,0,12600.00,10:00,10:00,300.00,1.00,0.002775138,0.01,
+      final,,16,1,16,4,800.00,10:00,10:00,5.83,2.01,0.008863781,0.01,approximate: figures rest on overflow; may still block several times its target
+      """,
+  )
+}
+
+test "without --bursts, the CSV warns of each link that takes overflow and has circuits"
+    with scenarios {
+  expect_report(
+    "--csv",
+    """
+      link,overflow,module,price,target,10:00
+      direct,final,1,40,0.1,100
+      final,,1,50,0.01,0
+      unused,spare,24,900,,0
+      spare,,24,900,,0
+      """,
+    """
+      link,overflow,modules,module,circuits,cost,busiest hour,erlangs,blocking,target,note
+      direct,final,97,1,97,3880.00,10:00,100.00,0.094931873,0.1,
+      final,,17,1,17,850.00,10:00,9.49,0.008830112,0.01,approximate: figures rest on overflow; may be far too small without --bursts
+      unused,spare,0,24,0,0.00,10:00,0.00,0.000000000,0.01,no traffic
+      spare,,0,24,0,0.00,10:00,0.00,0.000000000,0.01,no traffic; approximate: figures rest on overflow
+      """,
+  )
 }

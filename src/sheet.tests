@@ -82,8 +82,13 @@ test "so they do at the greatest cost that's accepted" {
 test "the note says which links have no traffic, and which take overflow" {
   network =
     samples.of_rows(["a,b,1,1,,9,0", "b,c,1,1,,0,0", "c,,1,1,,0,0", "d,e,1,1,,0,0", "e,,1,1,,0,0"])
-  expect read_column(sheet_of(network, each(false, true)), "note")
-    == ["", approximate, approximate, "no traffic", "no traffic; {approximate}"]
+  (has_bursts, warned) = each(
+    (false, "{approximate}; may be far too small without --bursts"),
+    (true, "{approximate}; may still block several times its target"),
+  )
+
+  expect read_column(sheet_of(network, has_bursts), "note")
+    == ["", warned, warned, "no traffic", "no traffic; {approximate}"]
 }
 
 test "a link whose load only rounds to nothing has traffic" {
