@@ -1,4 +1,5 @@
 // These tests run the real main on a simulated machine.
+import random
 import server/scenarios { CommandResult, run_command }
 
 const city: [u8] = embed "../examples/city.csv"
@@ -454,4 +455,33 @@ test "without --bursts, the CSV warns of each link that takes overflow and has c
       spare,,0,24,0,0.00,10:00,0.00,0.000000000,0.01,no traffic; approximate: figures rest on overflow
       """,
   )
+}
+
+test "whatever the options, a link that takes overflow and gets circuits has a warning" (seed: u64)
+    with scenarios {
+  // A link overflows onto an earlier one, or onto none if its route is -1.
+  var rng = random.new(seed), links = copy header
+  routes = List.filled_by(2 + rng.below(6), link => rng.below(link + 1) - 1)
+  for link, route in routes {
+    onto = if route < 0 { "" } else { "{route}" }
+    erlangs = ["0", "0", "1e-300", "2", "300"][rng.below(5)]
+    links.add("{link},{onto},{[1, 30, 5000][rng.below(3)]},1,,{erlangs}\n")
+  }
+
+  (options, in_report, in_row) = each(
+    ("", "expect more blocking on\n  the links that take it", "may be far too small"),
+    ("--bursts", "may still block several times", "may still block several times"),
+  )
+
+  with_tool(() => {
+    expect run_command(options, input: links).stdout.contains(in_report)
+
+    printed = run_command("--csv {options}", input: links).stdout
+    rows = printed.lines()[1..]
+    expect rows.size == routes.size
+    for link, row in rows {
+      has_circuits = row.split(',').get(4) != "0"
+      expect row.contains(in_row) == (routes.has(link) and has_circuits)
+    }
+  })
 }
