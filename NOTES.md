@@ -16,7 +16,8 @@ None.
 10. Without `--bursts`, every report is what it was before there was such an option, and as fast.
 11. Every link has the same circuits and cost in the CSV as in the report with the same options, and those two columns add up to that report's totals.
 12. Read back as CSV, the output of `--csv` has one row for each link, with its name intact and a cell for each heading.
-13. Without `--csv`, every report is what it was before there was such an option.
+13. Without `--csv`, every report is what it was before there was such an option, but for the warning that ends one with `--bursts`.
+14. Whenever a link takes overflow and gets circuits, the output warns me that it may fall short, whatever the options.
 
 ## Other rules
 - A link has at most one overflow link, which may have one of its own. Any number of links may overflow onto the same one.
@@ -27,7 +28,7 @@ None.
 - An hour's traffic or a module above a billion is refused.
 - Figures that include overflow are compared as they're calculated, to the last bit. So a link whose two feeders swap their traffic between two hours may have the later as its busiest or its worst, and the same goes for an outage's worst hour and its place in the table.
 - Blocking that's within one part in 10^12 of the target meets it, so that rounding never buys a module at an exact tie.
-- A link that's never offered a call gets no circuits. One that's offered any overflow, however little, gets at least one module.
+- A link that's never offered a call gets no circuits. One that's offered any overflow, however little, gets at least one module, with no remark that it's nearly idle.
 - A link's busiest hour is the one with the most load, including overflow. The network's is the one with the most of the links' own traffic. The first hour wins a tie, and the network's totals tie if they're within one part in 10^15.
 - An outage's worst hour is the first of those that tie, and its worst hit link is the first on the overflow route of those that tie.
 - Sizes are listed in the input's order, and so are losses that tie.
@@ -35,6 +36,7 @@ None.
 - A loop is refused even if it would carry no traffic.
 - Names are case-sensitive, and spaces around a cell's text are ignored. A space outside a cell's quotes is refused, and so is a line that has only spaces. No two links, and no two hours, may have the same name.
 - Blank traffic is refused, and not taken as 0. So is a file with no links.
+- A file needs no final line break, so one that's cut short inside a row's last cell is still read.
 - A cost or a total above 92 quadrillion is refused, since it can't be added up exactly.
 
 With `--bursts`:
@@ -44,10 +46,11 @@ With `--bursts`:
 - A link's worst hour is the one with the most blocking, then the most load, and then the first. Blocking that's too small for a float, below about 10^-308, ties at 0. Its busiest hour is still the one with the most load, in this plan.
 - A lost link passes on its load's mean and variance, so one that's offered under 0.001 erlangs passes them on as random. If the network then loses less in some hour, that hour's extra loss counts as 0. A link along the way may pass on less than usual.
 - `For bursts` and `extra` are differences from the plan without the option, and may be negative. In the report they always have a sign, zero has +, and the word is "circuits" even for one.
+- The report ends with its warning even if no link takes overflow.
 - A network is refused if the cost of either plan is too large to add up.
 
 With `--csv`:
 - A number can't carry the report's `~`, so rule 7 is kept in `note`. Just the links that are marked in the report's sizes have the remark `approximate: figures rest on overflow`. That includes one whose feeders are all idle.
-- A row with both remarks has `no traffic` first, and then a semicolon and a space.
+- If such a link has any circuits, it's also warned of, even if its feeders are all idle. The remarks come in the order `no traffic`, `approximate` and the warning, with a semicolon and a space between them.
 - A name is written as it was read, so without the spaces around it. Nothing in it is escaped, not even a control character or a leading `=`.
 - A carriage return counts as a line break, so a cell that holds one is put in quotes.

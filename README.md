@@ -87,6 +87,18 @@ The option plans by Wilkinson's equivalent random method, which follows each loa
 - `worst hour` is the one with the most blocking, which may be quieter than the busiest, but burstier. The erlangs, peakedness and blocking are that hour's.
 - `peakedness` is the load's variance over its mean. It's 1 for random traffic.
 
+**A link that takes overflow may still block several times its target.** That's likeliest if it has a little traffic of its own, and takes rare overflow from a large link:
+
+```
+link,overflow,module,price,target,10:00
+direct,final,24,900,0.01,300
+final,,1,50,0.01,5
+```
+
+With `--bursts`, `final` gets 16 circuits, and is said to block 0.89%. Simulated calls see 3.8%, and need 25 circuits.
+
+With `--bursts`, a real loss may also show as `~0.00` in the table of losses. The method can make it come out negative, and that counts as 0.
+
 ## Sizes for a spreadsheet
 `--csv` (`-c`) prints the sizes as CSV in place of the report, with a row for each link in the input's order:
 
@@ -94,15 +106,15 @@ The option plans by Wilkinson's equivalent random method, which follows each loa
 link,overflow,modules,module,circuits,cost,busiest hour,erlangs,blocking,target,note
 north-south,north-tandem,2,24,48,1800.00,10:00,46.20,0.086681662,0.1,
 north-east,north-tandem,2,24,48,1800.00,14:00,23.80,0.000004422,0.1,
-north-tandem,backbone,1,30,30,1250.00,10:00,16.50,0.000865102,0.01,approximate: figures rest on overflow
+north-tandem,backbone,1,30,30,1250.00,10:00,16.50,0.000865102,0.01,approximate: figures rest on overflow; may be far too small without --bursts
 airport-city,backbone,2,24,48,1800.00,20:00,41.30,0.039536372,0.05,
-backbone,,4,30,120,8402.00,10:00,74.42,0.000000286,0.005,approximate: figures rest on overflow
+backbone,,4,30,120,8402.00,10:00,74.42,0.000000286,0.005,approximate: figures rest on overflow; may be far too small without --bursts
 island,,1,12,12,640.00,20:00,5.50,0.006566485,0.01,
 ```
 
 - `modules` is how many to buy, and `module` is the circuits in one.
 - Numbers are bare, so a spreadsheet can add them up. `blocking` and `target` are shares, as in the input, and not percentages.
-- `note` says `no traffic` if a link gets no circuits. It says `approximate` where the report would have a `~`: that link takes overflow, so its load and blocking are approximate, and so are its size and cost.
+- `note` says `no traffic` if a link gets no circuits. It says `approximate` where the report would have a `~`: that link takes overflow, so its load and blocking are approximate, and so are its size and cost. If it has any circuits, the note adds that it `may be far too small without --bursts`, or with that option, that it `may still block several times its target`.
 - With `--bursts`, the rows give that plan, and gain the columns `extra`, `worst hour` and `peakedness`. Use it before you order, if any link takes overflow.
 - Names are written as they were read, in UTF-8, and in quotes if they hold a comma, a quote or a line break. A spreadsheet may take a name such as `=1+1` for a formula, or `3-4` for a date, so import the columns of names as text.
 
@@ -180,6 +192,7 @@ Here blocking and overflow are judged by the program's own form of Wilkinson's m
 **Only tested with `--csv`**
 - The options choose the right plan, and each figure and remark is written in the right cell.
 - Each row has the figures of the report with the same options, and a remark where that has a `~`. The circuits and costs add up to the report's totals, on 100,000 links too (test/national_csv.py).
+- A row warns that its link may fall short just if the link has feeders and circuits. The report with the same options warns too.
 - Read back as CSV, there's one row for each link, with its name intact and a cell for each heading.
 
 The main claims are on `dimension` in src/plan.stet and in src/burst_plan.stet. src/proofs/ has only what their proofs need.

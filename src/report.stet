@@ -22,7 +22,10 @@ const random_note = """
     the links that take it.
   """
 
-const bursts_note = "Bursts of overflow are allowed for by the equivalent random method."
+const bursts_note = """
+  Bursts of overflow are allowed for by the equivalent random method.
+    A link that takes overflow may still block several times its target.
+  """
 
 // Each table has a row for every link.
 pub type Table = sizes | losses

@@ -50,6 +50,7 @@ type Row {
   load: Load,     // In its worst hour.
   blocking: F64,  // In its worst hour.
   is_approximate: Bool,
+  has_bursts: Bool,
 }
 
 // The row has the equipment at this place in the plan that was asked for.
@@ -85,6 +86,7 @@ fn Row.new(network: Network, usual: Plan, bursts: BurstPlan?, link: Size) -> Row
       load: sized.load,
       blocking: sized.blocking,
       is_approximate,
+      has_bursts: true,
     }
   }
 
@@ -97,6 +99,7 @@ fn Row.new(network: Network, usual: Plan, bursts: BurstPlan?, link: Size) -> Row
     load: Load { mean: plain.load },
     blocking: plain.blocking,
     is_approximate,
+    has_bursts: false,
   }
 }
 
@@ -126,7 +129,13 @@ fn Row.remarks(self) -> List<Text> {
 
   // A bare number can't have the report's ~, so this warns in its place.
   if @is_approximate { remarks.push("approximate: figures rest on overflow") }
+  if @is_approximate and @equipment.circuits > 0 { remarks.push(shortfall_warning(@has_bursts)) }
   remarks
+}
+
+table shortfall_warning(has_bursts: Bool) -> Str {
+  false => "may be far too small without --bursts"
+  true  => "may still block several times its target"
 }
 
 // `csv.Writer` won't do, since it also quotes a name that starts with a byte-order mark.
