@@ -485,3 +485,31 @@ test "whatever the options, a link that takes overflow and gets circuits has a w
     }
   })
 }
+
+test "a column of totals is refused" with scenarios {
+  (arguments, hours, erlangs, name) = each(
+    ("", "09:00,10:00,Total", "38.5,46.2,84.7", "Total"),
+    ("--csv", "09:00, SUM ,10:00", "38.5,1,46.2", "SUM"),
+  )
+
+  links = "link,overflow,module,price,target,{hours}\nnorth,,24,900,,{erlangs}\n"
+  reason = "'{name}' looks like a column of totals, but every column after target must be an hour"
+  with_tool(() => {
+    expect run_command(arguments, input: links)
+      == CommandResult { exit_code: 1, stderr: "trunks: line 1: {reason}\n" }
+  })
+}
+
+test "a link may be named total, and an hour's name may begin with it" with scenarios {
+  expect_report(
+    "--csv",
+    """
+      link,overflow,module,price,target,total 10:00,summer
+      total,,24,900,,10,12
+      """,
+    """
+      link,overflow,modules,module,circuits,cost,busiest hour,erlangs,blocking,target,note
+      total,,1,24,24,900.00,summer,12.00,0.000787786,0.01,
+      """,
+  )
+}
