@@ -1,3 +1,5 @@
+import random
+
 const header = "link,overflow,module,price,target,am,pm\n"
 
 fn refusal(text: Str) -> Text {
@@ -85,6 +87,32 @@ test refusal {
   "link,overflow,price,module,target,am\n"  => "1: the header has to be link,overflow,module,price,target and then a name for each hour"
   "link,overflow,module,price,target,am,\n" => "1: an hour has no name"
   "link,overflow,module,price,target,am, am\n" => "1: two hours are named 'am'"
+}
+
+test "just the three names for totals are refused, in any column and any capitals" (seed: u64) {
+  (word, is_refused) = each(
+    ("total", true),
+    ("grand total", true),
+    ("sum", true),
+    ("totals", false),
+    ("subtotal", false),
+    ("grand  total", false),
+    ("\u{17f}um", false),  // Unicode's capital for this long s is S.
+  )
+
+  var rng = random.new(seed), name = ""
+  for letter in word.upper_ascii().chars {
+    name.push_char(if rng.below(2) == 0 { letter } else { letter.lower_ascii() })
+  }
+
+  var hours = List.filled_by(rng.below(4), hour => ["h{hour}", "\"h\n{hour}\""][rng.below(2)])
+  hours.insert(rng.below(hours.size + 1), ["{name}", "  {name} ", "\" {name}\""][rng.below(3)])
+  (line, heading) = (1 + rng.below(3), "link,overflow,module,price,target,{hours.join(",")}")
+  text = "{"\n".repeat(line - 1)}{heading}\n{name},,1,1,{",1".repeat(hours.size)}\n"
+
+  reason = "'{name}' looks like a column of totals, but every column after target must be an hour"
+  expect refusal(text) == if is_refused { "{line}: {reason}" } else { "accepted" }
+  expect (Layout.of_header(heading, 0.01) is none) == is_refused
 }
 
 test row_refusal {
