@@ -8,6 +8,9 @@ import ./network { Link, ModuleSize, Money, Network, Price, max_erlangs, max_mod
 
 const link_columns: List<Text> = ["link", "overflow", "module", "price", "target"]
 
+// What a spreadsheet calls a column of each row's sum, which would be sized as the busiest hour.
+const total_names: List<Text> = ["total", "grand total", "sum"]
+
 const csv_marks = ascii_set(",\"\r")
 
 // How many links' overflow links a thread looks up at a time.
@@ -191,6 +194,14 @@ fn parse_header(cells: [Text], line: Size) -> List<Text> {
   var hours = Set<Text>()
   for hour in names[link_columns.size..] {
     if hour.is_empty() { fail Invalid { line, message: "an hour has no name" } }
+    if total_names.any(name => hour.equals_no_case_ascii(name)) {
+      fail Invalid {
+        line,
+        message: "'{hour}' looks like a column of totals, "
+          + "but every column after target must be an hour",
+      }
+    }
+
     if hours.has(hour) {
       fail Invalid { line, message: "two hours are named '{hour}'" }
     }
