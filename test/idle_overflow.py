@@ -1,6 +1,8 @@
 #!/usr/bin/env python3
 # Checks that a huge cell takes about as long whether or not the links after it have idle hours.
+import itertools
 import os
+import random
 import resource
 import subprocess
 
@@ -31,3 +33,17 @@ assert run_as_fast(["--csv"], slipped).splitlines() == [
     "b,,66003,30,1980090,59402700.00,h1,1999979.00,0.009993890,0.01,"
     "approximate: figures rest on overflow; may be far too small without --bursts",
 ]
+
+# The slip is in an hour or in the module, and the link's other hours are idle, light or spread over
+# its whole range. The next link is idle in one hour or in all, or has too little to hide overflow.
+HUGE, HOURS = 30_000_000, 4000
+OPTIONS = [[], ["--csv"], ["--bursts"], ["--bursts", "--csv"]]
+rng = random.Random(1)
+for most, (idle_hours, trace) in itertools.product([0, 20, HUGE], [(1, 0), (HOURS, 0), (9, 1e-300)]):
+    for module, peak in [(30, HUGE), (HUGE, 20)]:
+        feeder = [rng.randint(0, most) for _ in range(HOURS)]
+        feeder[rng.randrange(HOURS)] = peak
+        fed = [trace] * idle_hours + [5] * (HOURS - idle_hours)
+        rng.shuffle(fed)
+        links = [(f"a,b,{module},1,", feeder), ("b,c,30,1,", fed), ("c,,30,1,", [0] * HOURS)]
+        run_as_fast(rng.choice(OPTIONS), links)
