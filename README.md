@@ -134,13 +134,13 @@ With `--bursts`, the 100,000 links take 1.2 s and 175 MB, or 3 s without AVX-512
 
 `--csv` works out no outages, so the 100,000 links take 0.2 s, or 0.5 s with `--bursts`.
 
-A chain's time grows with the square of its length if every loss is felt to its end, so 20,000 such links take about 14 s. Sizing takes a step for each circuit, which is about 2 s for a billion. If such a link overflows onto one that has an idle hour, it can take that for every 64 hours of traffic. A file is read in pieces, on all cores. Input from a pipe is first read whole, and a file with a line break in a cell is read whole and on one core.
+A chain's time grows with the square of its length if every loss is felt to its end, so 20,000 such links take about 14 s. Sizing takes a step for each circuit, which is about 2 s for a billion. A file is read in pieces, on all cores. Input from a pipe is first read whole, and a file with a line break in a cell is read whole and on one core.
 
 The calculation takes four shortcuts:
 - The recurrence starts far enough below a load that its start is forgotten, to 24 digits (src/erlang.stet).
 - Sizing skips a quiet hour if its overflow is too small to change a bit of the load that it joins (`quiet_load` in src/erlang.stet).
 - An outage is followed only in the hours that cheap bounds pick (src/screen.stet), and in more if the rest could change a figure or the order of the table (src/outage.stet).
-- An outage skips the recurrence for a load whose blocking is too small for a float (`unblocked_load` in src/erlang.stet).
+- The recurrence is skipped for a load whose blocking is too small for a float (`unblocked_load` in src/erlang.stet).
 
 The method for bursts takes only the first and the last. Its formulas are rearranged so that they keep their digits at a billion erlangs (src/wilkinson.stet).
 
@@ -151,7 +151,7 @@ The first three lists are about a run without `--bursts`, though the input is re
 
 **Proved**
 - Each link meets its target in every hour, to within one part in 10^12, and would miss it in its busiest hour with one module fewer. That's judged by a plain recurrence in floats, for one link and hour at a time (src/recurrence.stet), which counts a load or a blocking below 10^-12 as 10^-12. That it agrees with the textbook formula is only tested.
-- A link is sized for its own traffic plus the overflow of its *feeders*, the links that overflow onto it. Each feeder is counted once, at its size in the plan. Its overflow is worked out with the first two shortcuts above, and that they change no more than a last bit is only tested.
+- A link is sized for its own traffic plus the overflow of its *feeders*, the links that overflow onto it. Each feeder is counted once, at its size in the plan. Its overflow is worked out with the first two shortcuts above and the last, and that they change no more than a last bit is only tested.
 - Working out many loads side by side, in SIMD lanes, gives just what each would give alone from the same start. In sizing, each answer gets back to the right link and hour.
 - A link's circuits are whole modules of its own size, and it costs exactly its modules times its own price. The total cost is the sum of the links'.
 - A link's busiest hour is the first with the most load, as that's calculated in floats.
@@ -167,7 +167,7 @@ The first three lists are about a run without `--bursts`, though the input is re
 - Circuit counts equal those of a textbook version (src/plain.tests). Loads and blocking agree with it to 11 digits, in every hour.
 - The effect of losing a link agrees in every hour with working out the whole network again without it, and no traffic vanishes.
 - The shortcuts change nothing: the report's tables equal those of a version that takes none (src/exhaustive.tests). Each shortcut's bound is also tested by itself, on links of a billion erlangs and less. The one known exception is that the first shortcut changes the last bit of the blocking for about one load in a billion.
-- One module or hour of 30 million doesn't make a network of 3,000 links slow (test/slips.py). That network has no idle hours. With them, a slip can take minutes, as Speed explains.
+- One module or hour of 30 million doesn't make a network of 3,000 links slow (test/slips.py). Such a slip takes about as long whether or not the links after it have idle hours (test/idle_overflow.py).
 - Reading the rest of the input, and the report, including its marks on approximate figures. Scripts check the built program's report against separate calculations, on 5,000 links and on links of a billion erlangs, and that a file gets the same report in pieces as it does whole.
 
 **Proved with `--bursts`**

@@ -9,7 +9,10 @@
 // back as a blocking of 0.
 part proofs/blocking, proofs/search
 
-import ./recurrence { inverse_blocking, inverse_from, is_blocking, is_enough, is_fewest }
+import ./recurrence {
+  inverse_blocking, inverse_from, is_blocking, is_enough, is_fewest, is_from_recurrence,
+  is_unblocked,
+}
 
 // A block is this many rows of lanes, which is enough that a step never waits for the one before.
 const rows = 8
@@ -37,7 +40,9 @@ pub data Span { circuits: Size, start: Size, end: Size }
 
 // Finds the share that's blocked of each load in the spans. A load of 0 has none blocked.
 //
-// The spans are packed into blocks, so that no lane is idle however short they are.
+// The spans are packed into blocks, so that no lane is idle however short they are. A load that's
+// too light to have any blocking gets no lane, since it would take its block through all of a huge
+// link's circuits.
 pub fn find_blocking(loads: [F64], take spans: List<Span>, edit shares: [F64]) {
   claim if are_in_order(old spans) {
     every span in old spans { is_found(span, loads, shares) }
@@ -53,6 +58,7 @@ pub fn find_blocking(loads: [F64], take spans: List<Span>, edit shares: [F64]) {
       block.flush(loads, spans, edit shares)
     }
 
+    light = unblocked_load(span.circuits)
     var start = span.start
     while start < span.end {
       invariant block.has_loads(loads, spans), start >= span.start
@@ -66,7 +72,15 @@ pub fn find_blocking(loads: [F64], take spans: List<Span>, edit shares: [F64]) {
       // No load is passed over when a span is cut between blocks.
       invariant every i in span.start..start { is_under_way(block.runs, loads, spans, shares, i) }
 
-      end = min(span.end, start + lanes - block.filled)
+      end = find_lighter(loads, start, min(span.end, start + lanes - block.filled), light)
+      if end == start {
+        spec before = shares
+        shares[start] = 0.0
+        proof light_load_is_done(loads, spans, at, start, before, shares)
+        start += 1
+        continue
+      }
+
       block.add(Span { circuits: span.circuits, start, end }, loads)
       if block.filled == lanes { block.flush(loads, spans, edit shares) }
       start = end
@@ -75,6 +89,26 @@ pub fn find_blocking(loads: [F64], take spans: List<Span>, edit shares: [F64]) {
 
   if not block.runs.is_empty() { block.flush(loads, spans, edit shares) }
   proof all_are_found(given, spans, loads, shares)
+}
+
+// Returns the position of the first load from `start` on that's below `light`, or else `end`.
+inline fn find_lighter(loads: [F64], start: Size, end: Size, light: F64) -> Size {
+  claim if start <= end { start <= result <= end }
+  claim if result < end {
+    light > 0.0 and result < loads.size and loads[result] < light
+  }
+
+  claim if light > 0.0 {
+    every at in start..result { at < loads.size and not (loads[at] < light) }
+  }
+
+  if light > 0.0 {
+    for at in start..end {
+      if loads[at] < light { return at }
+    }
+  }
+
+  end
 }
 
 pub spec fn are_in_order(spans: [Span]) -> Bool {

@@ -45,6 +45,19 @@ test "blocking that's too small for a float is 0" {
   expect one_blocking(2000, each(1.0, 1e-200, 5e-324)) == 0.0
 }
 
+test "light loads among heavy ones have none blocked, and change no bit of the others" (seed: u64) {
+  var rng = random.new(seed)
+  groups = List.filled_by(3, _ => {
+    circuits = 1000 + rng.below(4000)
+    scales = [0.0, 2.0 * unblocked_load(circuits).abs(), F64(circuits)]
+    loads = List.filled_by(rng.below(2 * lanes), _ => scales[rng.below(3)] * rng.float())
+    TrunkGroup { circuits, loads }
+  })
+
+  expect blocking(groups)
+    == groups.map(group => group.loads.map(load => exhaustive.blocking(group.circuits, load)))
+}
+
 fn expect_plain_blocking(groups: [TrunkGroup]) {
   shares = blocking(groups)
   expect shares.size == groups.size

@@ -277,26 +277,9 @@ fn pass_links(
   }
 }
 
-// Returns the share that's blocked of each load. Loads that are too light to have any get no lane,
-// since they'd take their block through all of a huge link's circuits, for each of its feeders.
 fn shares_blocked(loads: [F64], spans: [Span]) -> List<F64> {
-  var heavy = List<Span>()
-  for span in spans {
-    var start = span.start
-    light = erlang.unblocked_load(span.circuits)
-    if light > 0.0 {
-      for at in span.start..span.end {
-        if loads[at] >= light { continue }
-        if start < at { heavy.push(Span { ..span, start, end: at }) }
-        start = at + 1
-      }
-    }
-
-    if start < span.end { heavy.push(Span { ..span, start }) }
-  }
-
   var shares = List.filled(loads.size, 0.0)
-  erlang.find_blocking(loads, heavy, edit shares)
+  erlang.find_blocking(loads, spans, edit shares)
   shares
 }
 

@@ -50,9 +50,25 @@ pub spec fn limited(inverse: F64) -> F64 {
   if inverse < 1e12 { inverse } else { 1e12 }
 }
 
+// Whether this share is blocked. It comes from the recurrence, unless it's too small for a float.
+pub spec fn is_blocking(share: F64, circuits: Size, load: F64) -> Bool {
+  opaque
+
+  if is_unblocked(circuits, load) { return identical(share, 0.0) }
+  is_from_recurrence(share, circuits, load)
+}
+
+// That the recurrence gives 0 for such a load is only tested.
+pub spec fn is_unblocked(circuits: Size, load: F64) -> Bool {
+  opaque
+
+  light = erlang.unblocked_load(circuits)
+  light > 0.0 and load < light
+}
+
 // Whether the recurrence gives this share as blocked, to the last bit. It may start late, but no
 // later than `late_start` allows for some load and circuits that are at most these.
-pub spec fn is_blocking(share: F64, circuits: Int, load: F64) -> Bool {
+pub spec fn is_from_recurrence(share: F64, circuits: Int, load: F64) -> Bool {
   opaque
 
   any lighter: F64 {

@@ -42,13 +42,16 @@ spec fn Block.has_loads(self, loads: [F64], spans: [Span]) -> Bool {
 
 spec fn has_run(values: [F64; lanes], run: Run, loads: [F64], spans: [Span]) -> Bool {
   run.end_lane() <= lanes and run.end <= loads.size and every i in run.start..run.end {
-    identical(values[run.lane + i - run.start], loads[i]) and is_offered(spans, i, run.circuits)
+    identical(values[run.lane + i - run.start], loads[i])
+      and is_offered(spans, i, run.circuits)
+      and not is_unblocked(run.circuits, loads[i])
   }
 }
 
 spec fn has_blocking(loads: [F64; lanes], shares: [F64; lanes], run: Run) -> Bool {
-  run.end_lane() <= lanes
-    and every k in run.lane..run.end_lane() { is_blocking(shares[k], run.circuits, loads[k]) }
+  run.end_lane() <= lanes and every k in run.lane..run.end_lane() {
+    is_from_recurrence(shares[k], run.circuits, loads[k])
+  }
 }
 
 spec fn has_answers(values: [F64; lanes], run: Run, loads: [F64], spans: [Span]) -> Bool {
@@ -70,6 +73,27 @@ spec fn have_reached(
     if first <= k < end {
       identical(inverse[k], inverse_from(start, circuits, loads[k]))
     }
+  }
+}
+
+proof fn light_load_is_done(
+  loads: [F64],
+  spans: [Span],
+  at: Size,
+  light: Size,
+  before: [F64],
+  after: [F64],
+) {
+  require at < spans.size, spans[at].start <= light < spans[at].end
+  require light < loads.size, is_unblocked(spans[at].circuits, loads[light])
+  require light < before.size, after.size == before.size
+  require every i, share in after {
+    identical(share, if i == light { 0.0 } else { before[i] })
+  }
+
+  claim is_done(loads, spans, after, light)
+  claim every i in 0..loads.size {
+    if is_done(loads, spans, before, i) { is_done(loads, spans, after, i) }
   }
 }
 
