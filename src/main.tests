@@ -513,3 +513,19 @@ test "a link may be named total, and an hour's name may begin with it" with scen
       """,
   )
 }
+
+test "--bursts doesn't shrink a link whose feeder is idle" with scenarios {
+  expect_report(
+    "--bursts --csv",
+    """
+      link,overflow,module,price,target,10:00
+      a,,1,1,0.5,1.0000000000020002
+      idle,a,1,1,,0
+      """,
+    """
+      link,overflow,modules,module,circuits,extra,cost,busiest hour,worst hour,erlangs,peakedness,blocking,target,note
+      a,,2,1,2,0,2.00,10:00,10:00,1.00,1.00,0.200000000,0.5,approximate: figures rest on overflow; may still block several times its target
+      idle,a,0,1,0,0,0.00,10:00,10:00,0.00,1.00,0.000000000,0.01,no traffic
+      """,
+  )
+}
