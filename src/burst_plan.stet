@@ -39,12 +39,20 @@ spec fn is_sized(link: Link, bought: Equipment, loads: [Load]) -> Bool {
     and bought.cost.units == bought.modules * link.price.units
 }
 
-// A link that takes overflow is sized for its bursts, and any other has its usual equipment.
+// Whether some link that overflows onto `place` is ever offered a call.
+spec fn is_offered_overflow(network: Network, usual: Plan, place: Int) -> Bool {
+  any feeder, onto in network.tiers.onto {
+    onto == place and feeder < usual.links.size and usual.links[feeder].load > 0.0
+  }
+}
+
+// A link that's offered overflow is sized for its bursts. One that has no feeders, or only idle
+// ones, has its usual equipment.
 pub spec fn is_sized_at(network: Network, usual: Plan, place: Int, sized: BurstLink) -> Bool {
   opaque
 
   0 <= place < min(network.links.size, usual.links.size)
-    and if network.tiers.onto.has(place) {
+    and if is_offered_overflow(network, usual, place) {
       is_sized(network.links[network.tiers.links[place]], sized.equipment, sized.hourly)
     } else {
       identical(sized.equipment, usual.links[place].equipment)

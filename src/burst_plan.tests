@@ -30,6 +30,25 @@ test "blocking that equals the target meets it, with or without an idle feeder" 
   expect circuits(["idle,a,1,1,,0,0", "a,,1,1,0.75,3,0", "b,,1,1,0.75,3,0"]) == [0, 1, 1]
 }
 
+test "idle feeders change no size, even where a load's last bit decides it" (percent: u8) {
+  // One circuit blocks A / (1 + A), so this load is at the edge of the target's allowance.
+  target = 1 + percent % 99
+  allowed = F64(target) / 100.0 / (1.0 - 1e-12)
+  edge = (allowed / (1.0 - allowed)).bits()
+  for bits in edge - 8..edge + 8 {
+    link = "a,,1,1,0.{target.zero_pad(2)},{F64.from_bits(bits)},0"
+    network = samples.of_rows([link, "b,a,1,1,,0,0", "c,a,30,1,,0,0", "d,c,1,1,,0,0"])
+    expect planned(network)[0].equipment == plan.dimension(network).links[0].equipment
+  }
+}
+
+test "a feeder isn't idle if it takes overflow itself" {
+  network = samples.of_rows([
+    "a,b,1,1,0.1,0,100", "b,final,1,1,0.5,0,0", "idle,final,1,1,,0,0", "final,,1,1,,0,0",
+  ])
+  expect_plain_plan(network)
+}
+
 test "a cost or a total that bursts make too large for money is refused" {
   // The final link has 17 circuits without bursts, and 32 with them.
   (direct, final) = each(("0", "5000000000000000"), ("500000000000000", "2000000000000000"))
