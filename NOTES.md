@@ -12,7 +12,7 @@ None.
 6. Traffic never vanishes: with or without a lost link, what's offered is either carried or counted as lost.
 7. The report tells me which figures rest on overflow, and that those are approximate. So does the CSV that takes its place.
 8. With `--bursts`, every link meets its target in every hour, bursts included, and would miss it in some hour with one module fewer.
-9. A link that takes no overflow gets the same circuits and cost with `--bursts` as without it.
+9. A link that has no feeders, or whose feeders are all idle, gets the same circuits and cost with `--bursts` as without it.
 10. Without `--bursts`, every report is what it was before there was such an option, and as fast.
 11. Every link has the same circuits and cost in the CSV as in the report with the same options, and those two columns add up to that report's totals.
 12. Read back as CSV, the output of `--csv` has one row for each link, with its name intact and a cell for each heading.
@@ -42,6 +42,7 @@ None.
 With `--bursts`:
 - In each hour a load has a mean M and a variance V. A link's own traffic counts equally in both, and each link that overflows onto it adds that overflow's mean and variance. If M is then under 0.001 erlangs, V becomes M. The peakedness z is V/M.
 - On n circuits, A = V + 3z(z − 1) and N = A(M + z)/(M + z − 1) − M − 1, unrounded. m starts as M, and for each k from 1 to n becomes Am/(N + k + m). The blocking is m/M, and the overflow has mean m and variance m(1 − m + A/(N + n + 1 + m − A)).
+- A feeder is idle if it's offered no call in any hour, neither its own nor overflow.
 - An hour with no load has no blocking, and a peakedness of 1.
 - A link's worst hour is the one with the most blocking, then the most load, and then the first. Blocking that's too small for a float, below about 10^-308, ties at 0. Its busiest hour is still the one with the most load, in this plan.
 - A lost link passes on its load's mean and variance, so one that's offered under 0.001 erlangs passes them on as random. If the network then loses less in some hour, that hour's extra loss counts as 0. A link along the way may pass on less than usual.

@@ -174,8 +174,8 @@ The first three lists are about a run without `--bursts`, though the input is re
 
 Here blocking and overflow are judged by the program's own form of Wilkinson's method, for one link and hour at a time (`outcome_of` in src/wilkinson.stet). It shares most of its formulas and its shortcuts with the code, so the proofs wouldn't catch a mistake in those. That it's the method in NOTES.md is only tested.
 
-- A link that has feeders meets its target in every hour, to within one part in 10^12, and would miss it in some hour with one module fewer. Its modules are its own kind, at its own price, and the total cost is the sum of the links'.
-- Any other link has just the circuits and cost that it has in the plan without the option, where it's proved to meet the same rule by Erlang B.
+- If any of a link's feeders is ever offered a call, the link meets its target in every hour, to within one part in 10^12, and would miss it in some hour with one module fewer. Its modules are its own kind, at its own price, and the total cost is the sum of the links'.
+- A link that has no feeders, or only idle ones, has just the circuits and cost that it has in the plan without the option, where it's proved to meet the same rule by Erlang B.
 - A link's load has its own traffic, plus the mean and variance of each feeder's overflow, counted once, at that feeder's size in this plan.
 - No hour blocks more than a link's worst hour, ties go to the most load and then to the first, and the load and blocking in the plan are that hour's. Its busiest hour is the first with the most load.
 - Working out many hours side by side gives just what each would give alone.
@@ -184,7 +184,6 @@ Here blocking and overflow are judged by the program's own form of Wilkinson's m
 **Only tested with `--bursts`**
 - Circuit counts equal those of a version that uses the formulas as they're written (src/plain_bursts.tests), and loads and blocking agree with it to 8 digits. Outages agree with working out the whole network again without the link.
 - The built program's sizes and outages on links of a billion erlangs agree with those formulas in 60 digits (test/heavy_bursts.py).
-- A link whose feeders are all idle keeps its usual size.
 - The report, its differences from the plan without the option, and that 100,000 links take under a minute.
 
 **Proved with `--csv`**

@@ -217,12 +217,12 @@ fn size_link(network: Network, usual: Plan, links: [BurstLink], place: Size) -> 
   }
 
   link = network.links[network.tiers.links[place]]
-  has_feeders = network.tiers.has_feeders(place)
   loads = settle(network, links, place)
 
-  // For random traffic the method is Erlang B, so a link with no feeders keeps its usual size.
+  // For random traffic the method is Erlang B, so a link that's offered no overflow keeps its usual
+  // size. Sizing it again could round the other way.
   var bought = usual.links[place].equipment
-  if has_feeders {
+  if has_busy_feeder(network, usual, place) {
     modules = fewest_modules(link, loads, bought.modules)
     bought = equipment.buy(modules * link.module_size, link.module_size, link.price)
   }
@@ -236,8 +236,16 @@ fn size_link(network: Network, usual: Plan, links: [BurstLink], place: Size) -> 
     load: loads[worst],
     blocking: outcomes[worst].blocking,
     hourly: proof_only(loads),
-    settled_loads: if has_feeders { loads } else { [] },
+    settled_loads: if network.tiers.has_feeders(place) { loads } else { [] },
   }
+}
+
+fn has_busy_feeder(network: Network, usual: Plan, place: Size) -> Bool {
+  claim result == is_offered_overflow(network, usual, place)
+
+  starts = network.tiers.feeder_starts
+  network.tiers.has_feeders(place)
+    and usual.links[starts[place]..starts[place + 1]].any(feeder => feeder.load > 0.0)
 }
 
 // Returns a link's own traffic in each hour, plus the overflow of its feeders among `links`.
