@@ -43,4 +43,11 @@ if [ -w /dev/full ]; then
     test "$code" = 3
     grep -q 'output was lost' err
   done
+
+  for option in --help -h; do
+    code=0
+    "$PROGRAM" $option > /dev/full 2> err || code=$?
+    test "$code" = 3
+    grep -q 'output was lost' err
+  done
 fi
