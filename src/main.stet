@@ -111,6 +111,12 @@ fn stop(exit: Exit, message: Str) -> u8 {
 }
 
 fn main() -> u8 {
+  // All output goes through the two functions that report its loss. So `cli` mustn't print the
+  // help.
+  claim never uses Stdout except [print, print_sheet, cli.read, cli.report]
+  claim before cli.read(prints_help: prints_help) { not prints_help }
+  claim before cli.report(stopped) { stopped.reason is not :help }
+
   options = cli.read<Options>("trunks") catch e { return cli.report(e) }
   run(options) catch e {
     return match e {
