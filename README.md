@@ -196,4 +196,8 @@ Here blocking and overflow are judged by the program's own form of Wilkinson's m
 - A row warns that its link may fall short just if the link has feeders and circuits. The report with the same options warns too.
 - Read back as CSV, there's one row for each link, with its name intact and a cell for each heading.
 
+**Lost output**
+
+It's proved that nothing reaches standard output, not even the help, but through two functions in src/main.stet. That those report a loss and exit with 3 is only tested, on a full disk (test/extremes.sh).
+
 The main claims are on `dimension` in src/plan.stet and in src/burst_plan.stet. src/proofs/ has only what their proofs need.

@@ -76,7 +76,7 @@ fn print(written: Report) -> u8 {
   0
 }
 
-fn print_sheet(text: Str) -> u8 {
+fn print_text(text: Str) -> u8 {
   io.write_stdout(text) catch e { return stop_printing(e) }
 
   0
@@ -93,12 +93,12 @@ fn run(options: Options) -> u8 {
   sized = plan.dimension(network)
   if options.bursts {
     bursts = burst_plan.dimension(network, sized)
-    if options.csv { return print_sheet(sheet.text(network, sized, bursts)) }
+    if options.csv { return print_text(sheet.text(network, sized, bursts)) }
     losses = burst_outage.each_link(network, bursts)
     return print(Report.new(network, network.total_traffic(), sized, losses, bursts))
   }
 
-  if options.csv { return print_sheet(sheet.text(network, sized)) }
+  if options.csv { return print_text(sheet.text(network, sized)) }
 
   // The total has to be added up in order, on one core, so the others get on with the outages.
   (offered, outages) =
@@ -113,11 +113,15 @@ fn stop(exit: Exit, message: Str) -> u8 {
 fn main() -> u8 {
   // All output goes through the two functions that report its loss. So `cli` mustn't print the
   // help.
-  claim never uses Stdout except [print, print_sheet, cli.read, cli.report]
+  claim never uses Stdout except [print, print_text, cli.read, cli.report]
   claim before cli.read(prints_help: prints_help) { not prints_help }
   claim before cli.report(stopped) { stopped.reason is not :help }
 
-  options = cli.read<Options>("trunks") catch e { return cli.report(e) }
+  options = cli.read<Options>("trunks", prints_help: false) catch e {
+    if e.reason is not :help { return cli.report(e) }
+    return print_text(e.help.map(line => "{line}\n").join(""))
+  }
+
   run(options) catch e {
     return match e {
       io.Error(error) => stop(:unreadable, "{error}")
