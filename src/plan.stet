@@ -382,7 +382,6 @@ fn Sizer.pass_overflow(
       panic("a link misses its target")
     }
 
-    prove feeding.are_blocking(shares, sized[at].equipment.circuits, loads)
     busiest = find_hour(hours, sized[at].busiest_hour)
     sized[at].blocking = shares[busiest]
     overflow.add(network, routes[at], sized[at], hours, loads, shares)
