@@ -1,7 +1,7 @@
 # Notes
 
 ## Open questions about the spec
-None.
+- Should an hour in which a link's feeders are idle be judged just as it is without `--bursts`, even if they're busy in another? The two plans can round differently where a load's last bit decides a size. For `a,,1,1,0.5,1.0000000000020002,0` and `f,a,1,1,,0,1`, link `a` gets 1 circuit with the option, and 2 without. That's left as it is, since rule 9 doesn't cover it and other answers mustn't change.
 
 ## Rules that must always hold
 1. Every link meets its blocking target in every hour, at its own traffic plus all that overflows onto it.
