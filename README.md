@@ -30,7 +30,7 @@ island,,12,640,,2.1,3.4,2.9,5.5
 | module | The circuits in one module of its equipment, from 1 to a billion. |
 | price | What one module costs, with up to 2 decimal places. |
 | target | The share of calls that it may block, above 0 and below 1, with up to 9 decimal places. If it's blank, `--target` applies, which is 0.01 unless you set it. |
-| the rest | Its own traffic in erlangs, from 0 to a billion. There's a column for each hour, named as you like. |
+| the rest | Its own traffic in erlangs, from 0 to a billion. There's a column for each hour, with its name in the header. |
 
 Every column after `target` must be an hour. A column of totals would be sized as one, so an hour named `total`, `grand total` or `sum` is refused, in any mix of capital and small ASCII letters. **Only those three names are caught.** Any other, such as `totals` or `total 10:00`, is taken for an hour.
 

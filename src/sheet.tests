@@ -111,21 +111,27 @@ test "only a comma, a quote or a line break puts a cell in quotes" {
 
 // Gives the name to an hour, and to a link that takes overflow.
 fn expect_name_intact(name: Str, has_bursts: Bool) {
+  // Only a link may have one of the names for totals.
+  hour = if name.lower_ascii() is "total" | "grand total" | "sum" { "{name} 1" } else { "{name}" }
   var given = csv.Writer.for_programs(',')
-  given.write_row(["link", "overflow", "module", "price", "target", name])
+  given.write_row(["link", "overflow", "module", "price", "target", hour])
   given.write_row(["{name}2", name, "1", "1", "", "1"])
   given.write_row([name, "", "1", "1", "", "1"])
 
   sheet = sheet_of(input.parse(given.take_text(), 0.01), has_bursts)
   expect read_column(sheet, "link") == ["{name}2", name]
   expect read_column(sheet, "overflow") == [name, ""]
-  expect read_column(sheet, "busiest hour") == [name, name]
-  if has_bursts { expect read_column(sheet, "worst hour") == [name, name] }
+  expect read_column(sheet, "busiest hour") == [hour, hour]
+  if has_bursts { expect read_column(sheet, "worst hour") == [hour, hour] }
 }
 
 test "any name reads back intact" (name: Text, has_bursts: Bool) {
   // A blank name is refused.
   if not name.trim().is_empty() { expect_name_intact(name.trim(), has_bursts) }
+}
+
+test "so does a link's name that an hour can't have" {
+  expect_name_intact(each("total", "Grand Total", "SUM"), true)
 }
 
 test "so does one with any two awkward characters" {
