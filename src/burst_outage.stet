@@ -9,7 +9,7 @@ import ./burst_plan { BurstPlan }
 import ./erlang
 import ./network { Network }
 import ./outage { Outage, Outages }
-import ./plan { busiest_hour }
+import ./peaks { first_peak }
 import ./wilkinson { Load, Outcome }
 
 pub fn each_link(network: Network, plan: BurstPlan) -> Outages {
@@ -18,7 +18,7 @@ pub fn each_link(network: Network, plan: BurstPlan) -> Outages {
   by_place = parallel.map(network.tiers.links, link => {
     var outage = Outage { lost_link: u32(link) }
     lost = follow(network, plan, usual, edit outage)
-    worst = busiest_hour(lost)
+    worst = first_peak(lost)
     Outage {
       ..outage,
       total_lost: math.exact_sum(lost),

@@ -1,5 +1,6 @@
 import ./plain_bursts { Traffic, agrees }
 import ./samples
+import ./plan
 
 // The outages, in the network's order.
 fn outages_of(network: Network) -> List<Outage> {

@@ -5,6 +5,7 @@ import parallel
 import ./equipment { Equipment, TooCostly }
 import ./erlang
 import ./network { Link, Money, Network }
+import ./peaks { first_peak, is_first_peak }
 import ./plan { Plan }
 import ./recurrence
 import ./wilkinson { Load, Outcome, outcome_of }
@@ -87,7 +88,7 @@ pub spec fn has_figures(sized: BurstLink) -> Bool {
   opaque
 
   (loads, circuits) = (sized.hourly, sized.equipment.circuits)
-  plan.is_busiest(loads.map(load => load.mean), sized.busiest_hour)
+  is_first_peak(loads.map(load => load.mean), sized.busiest_hour)
     and sized.worst_hour < loads.size
     and identical(sized.load, loads[sized.worst_hour])
     and identical(sized.blocking, outcome_of(sized.load, circuits).blocking)
@@ -231,7 +232,7 @@ fn size_link(network: Network, usual: Plan, links: [BurstLink], place: Size) -> 
   worst = worst_hour(loads, outcomes)
   BurstLink {
     equipment: bought,
-    busiest_hour: plan.busiest_hour(loads.map(load => load.mean)),
+    busiest_hour: first_peak(loads.map(load => load.mean)),
     worst_hour: worst,
     load: loads[worst],
     blocking: outcomes[worst].blocking,

@@ -6,6 +6,7 @@ import ./equipment { Equipment, TooCostly }
 import ./erlang { Demand, Span }
 import ./feeding { FedLink, Feeding, Route, are_busy_hours, has_overflow, is_listed }
 import ./network { Link, Money, Network }
+import ./peaks { first_peak, is_first_peak }
 import ./recurrence { is_blocking, is_enough }
 
 // How many links a thread sizes side by side.
@@ -36,15 +37,8 @@ pub spec fn is_sized(link: Link, sized: SizedLink) -> Bool {
 }
 
 spec fn has_peak(sized: SizedLink) -> Bool {
-  is_busiest(sized.hourly, sized.busiest_hour)
+  is_first_peak(sized.hourly, sized.busiest_hour)
     and identical(sized.load, sized.hourly[sized.busiest_hour])
-}
-
-pub spec fn is_busiest(erlangs: [F64], hour: Int) -> Bool {
-  0 <= hour < erlangs.size
-    and not erlangs[hour].is_nan()
-    and (every load in erlangs { not (load > erlangs[hour]) })
-    and every earlier in 0..hour { erlangs[earlier] != erlangs[hour] }
 }
 
 // The same, of the link at a place in the network's tiers, whose blocking has been worked out.
@@ -322,7 +316,7 @@ fn Sizer.buy(self, network: Network, numbers: [Size], edit sized: [SizedLink]) {
     invariant are_rows(@loads, network.hours.size, sized[..at], 0)
 
     hourly = @loads.chunk(at, network.hours.size)
-    busiest = busiest_hour(hourly)
+    busiest = first_peak(hourly)
     sized[at] = SizedLink {
       busiest_hour: busiest,
       load: hourly[busiest],
@@ -462,41 +456,4 @@ fn drop_quiet_hours(
   }
 
   end
-}
-
-// Returns the hour with the most erlangs, or the first of several that tie.
-pub simd fn busiest_hour(erlangs: [F64]) -> Size {
-  require erlangs.size > 0
-
-  claim is_busiest(erlangs, result)
-
-  var peaks = [0.0; 8], hour = 0
-  while hour + 8 <= erlangs.size {
-    invariant hour % 8 == 0, are_peaks(peaks, erlangs, hour)
-
-    for k in 0..8 {
-      peaks[k] = if erlangs[hour + k] > peaks[k] { erlangs[hour + k] } else { peaks[k] }
-    }
-
-    hour += 8
-  }
-
-  var peak = peaks[0]
-  for k in 1..8 {
-    invariant every earlier in 0..k { peaks[earlier] <= peak }
-
-    peak = if peaks[k] > peak { peaks[k] } else { peak }
-  }
-
-  for last in hour..erlangs.size {
-    invariant not peak.is_nan(), every earlier in 0..last { not (erlangs[earlier] > peak) }
-
-    peak = if erlangs[last] > peak { erlangs[last] } else { peak }
-  }
-
-  for busiest, load in erlangs {
-    if load == peak { return busiest }
-  }
-
-  panic("some hour has the peak")
 }

@@ -62,8 +62,6 @@ test "a link that's a circuit short stops the run" {
   expect runtime.last_stop()?.message == "a link misses its target"
 }
 
-expect busiest_hour([1.0, 3.0, 3.0, 2.0]) == 1
-
 // Returns the blocking that sizing works out for each link and hour, or none if it skips the hour.
 // It takes each overflow link's load to be at least `floor`, so with a floor of 0 it skips none.
 fn hourly_blocking(network: Network, floor: F64) -> List<List<F64?>> {

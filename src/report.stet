@@ -7,7 +7,8 @@ import ./equipment { Equipment }
 import ./erlang { Target }
 import ./network { Network }
 import ./outage { Outages }
-import ./plan { Plan, busiest_hour }
+import ./peaks { first_peak }
+import ./plan { Plan }
 
 const rows_per_piece = 1024
 
@@ -142,7 +143,7 @@ fn with_sign(number: Str) -> Text {
 
 // Returns the first hour whose total is the greatest, but for rounding.
 fn busiest_total(offered: [F64]) -> Size {
-  least_tie = offered[busiest_hour(offered)] * (1.0 - total_rounding)
+  least_tie = offered[first_peak(offered)] * (1.0 - total_rounding)
   offered.find_where(total => total >= least_tie) else panic("the greatest ties with itself")
 }
 

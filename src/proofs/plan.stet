@@ -1,13 +1,6 @@
 // For the proof that every link is sized for the load that it settles on.
 part of plan
 
-// Each lane has the peak of its own hours before `end`.
-spec fn are_peaks(peaks: [F64; 8], erlangs: [F64], end: Int) -> Bool {
-  0 <= end <= erlangs.size
-    and (every peak in peaks { not peak.is_nan() })
-    and every hour in 0..end { not (erlangs[hour] > peaks[hour % 8]) }
-}
-
 proof fn modules_are_fewest(link: Link, sized: SizedLink, needed: Size) {
   spec bought = sized.equipment
 
