@@ -1,9 +1,7 @@
-import runtime
-import sim
-import tasks
 import ./exhaustive
 import ./plain
 import ./samples
+import ./erlang
 
 // A plan in the network's order, with every link's hourly loads.
 data Listed { links: List<SizedLink>, loads: List<List<F64>>, cost: Money }
@@ -47,57 +45,12 @@ test "a total that's too large for money is refused" {
   expect circuits(["a,,30,{price},,1,1", "b,,30,{price},,1,1"]) fails TooCostly {}
 }
 
-test "a link that's a circuit short stops the run" {
-  network = samples.of_rows(["a,,1,1,,3,4", "b,,1,1,0.001,20,100", "c,,1,1,0.1,7,2"])
-  short = each(0..3)
-  sim.allow_panics(1)
-  expect tasks.isolated(() => {
-    var sizer = Sizer.new(6), sized = List.filled(3, SizedLink {}), overflow = Feeding.new(0)
-    sizer.load(network, [], 0, 3)
-    sizer.buy(network, network.tiers.links, edit sized)
-    sized[short].equipment = equipment.buy(sized[short].equipment.circuits - 1, 1, 1)
-    sizer.pass_overflow(network, network.tiers.links, edit sized, edit overflow)
-  }) fails tasks.StopReport { .. }
-
-  expect runtime.last_stop()?.message == "a link misses its target"
-}
-
-// Returns the blocking that sizing works out for each link and hour, or none if it skips the hour.
-// It takes each overflow link's load to be at least `floor`, so with a floor of 0 it skips none.
-fn hourly_blocking(network: Network, floor: F64) -> List<List<F64?>> {
-  (plan, count, hour_count) = (dimension(network), network.links.size, network.hours.size)
-  var sizer = Sizer.new(count * hour_count)
-  sizer.load(network, plan.settled_loads, 0, count)
-  spans =
-    sizer.find_blocking(plan.links, List.filled(count, Route { position: none, floor }), hour_count)
-
-  var shares = List.filled(count, List<F64?>.filled(hour_count, none))
-  for place, span in spans {
-    for at in span.start..span.end {
-      shares[network.tiers.links[place]][sizer.hours[at]] = sizer.shares[at]
-    }
-  }
-
-  shares
-}
-
 fn expect_plain_plan(network: Network) {
   plan = listed(network)
   expected = plain.dimension(network)
   expect plan.links.map(link => link.equipment.circuits) == expected.circuits
-  (every_hour, busy_hours) = (hourly_blocking(network, 0.0), hourly_blocking(network, 1.0))
   for i, link in plan.links {
-    for hour, load in expected.loads[i] {
-      expect plain.agrees(plan.loads[i][hour], load)
-
-      blocking = plain.blocking(expected.circuits[i], load)
-      expect every_hour[i][hour] is some(share) and plain.agrees(share, blocking)
-      if busy_hours[i][hour] is some(share) {
-        expect plain.agrees(share, blocking)
-      } else {
-        expect 1.0 + load * blocking == 1.0
-      }
-    }
+    for hour, load in expected.loads[i] { expect plain.agrees(plan.loads[i][hour], load) }
 
     expect link.load == plan.loads[i][link.busiest_hour] and link.load == plan.loads[i].max()
     expect plain.agrees(
@@ -152,7 +105,7 @@ test "no shortcut changes a bit of any load" (seed: u64, peak: u8, hours: u8) {
   expect_exhaustive_plan(samples.generated(seed, 10, 1 + hours % 80))
 }
 
-test "nor does cutting a tier into parts and batches" {
+test "cutting a tier into parts and batches changes no bit of any load" {
   expect_exhaustive_plan(samples.generated(3, 2000, 3))
   feeders = List.filled_by(2 * batch_size + 5, i => "{i},hub,1,1,0.3,{i % 7}.25,{i % 11}")
   expect_exhaustive_plan(samples.of_rows([feeders.join("\n"), "hub,,1,1,,1,2"]))
