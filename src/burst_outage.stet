@@ -12,12 +12,12 @@ import ./outage { Outage, Outages }
 import ./peaks { first_peak }
 import ./wilkinson { Load, Outcome }
 
-pub fn each_link(network: Network, plan: BurstPlan) -> Outages {
+pub fn each_link(network: Network, bursts: BurstPlan) -> Outages {
   usual =
-    parallel.map(plan.links, link => wilkinson.offer(link.settled_loads, link.equipment.circuits))
+    parallel.map(bursts.links, link => wilkinson.offer(link.settled_loads, link.equipment.circuits))
   by_place = parallel.map(network.tiers.links, link => {
     var outage = Outage { lost_link: u32(link) }
-    lost = follow(network, plan, usual, edit outage)
+    lost = follow(network, bursts, usual, edit outage)
     worst = first_peak(lost)
     Outage {
       ..outage,
@@ -38,22 +38,22 @@ data Surge { hour: Size, change: Load }
 // `usual` has the outcomes of each place that has feeders, when no link is lost.
 fn follow(
   network: Network,
-  plan: BurstPlan,
+  bursts: BurstPlan,
   usual: [List<Outcome>],
   edit outage: Outage,
 ) -> List<F64> {
   claim result.size == network.hours.size, every erlangs in result { erlangs >= 0.0 }
 
-  var surges = first_surges(network, plan, network.tiers.places[outage.lost_link])
+  var surges = first_surges(network, bursts, network.tiers.places[outage.lost_link])
   var next = network.links[outage.lost_link].overflow
   while next is some(link) and not surges.is_empty() {
     place = network.tiers.places[link]
-    hourly = plan.links[place].settled_loads
+    hourly = bursts.links[place].settled_loads
     surges.retain(surge => hourly[surge.hour].plus(surge.change) != hourly[surge.hour])
     loads = surges.map(surge => hourly[surge.hour].plus(surge.change))
 
     var worst = 0.0
-    for at, outcome in wilkinson.offer(loads, plan.links[place].equipment.circuits) {
+    for at, outcome in wilkinson.offer(loads, bursts.links[place].equipment.circuits) {
       surges[at].change = outcome.overflow.minus(usual[place][surges[at].hour].overflow)
       worst = max(worst, outcome.blocking)
     }
@@ -72,9 +72,9 @@ fn follow(
 }
 
 // The lost link at `place` passes on all of its load, in place of its usual overflow.
-fn first_surges(network: Network, plan: BurstPlan, place: Size) -> List<Surge> {
-  loads = plan.links[place].loads(network, place)
-  usual = wilkinson.offer(loads, plan.links[place].equipment.circuits)
+fn first_surges(network: Network, bursts: BurstPlan, place: Size) -> List<Surge> {
+  loads = bursts.links[place].loads(network, place)
+  usual = wilkinson.offer(loads, bursts.links[place].equipment.circuits)
   List.filled_by(loads.size, hour => {
     excess = if loads[hour].counts_as_random() { 0.0 } else { loads[hour].excess }
     change = Load {

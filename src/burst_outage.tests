@@ -1,11 +1,11 @@
 import ./plain_bursts { Traffic, agrees }
-import ./samples
 import ./plan
+import ./samples
 
 // The outages, in the network's order.
 fn outages_of(network: Network) -> List<Outage> {
-  sized = burst_plan.dimension(network, plan.dimension(network))
-  each_link(network, sized).by_place.sorted_by(outage => outage.lost_link)
+  bursts = burst_plan.dimension(network, plan.dimension(network))
+  each_link(network, bursts).by_place.sorted_by(outage => outage.lost_link)
 }
 
 // What the final links lose in each hour, by the plain version.

@@ -41,22 +41,22 @@ spec fn is_sized(link: Link, bought: Equipment, loads: [Load]) -> Bool {
 }
 
 // Whether some link that overflows onto `place` is ever offered a call.
-spec fn is_offered_overflow(network: Network, usual: Plan, place: Int) -> Bool {
+spec fn is_offered_overflow(network: Network, plan: Plan, place: Int) -> Bool {
   any feeder, onto in network.tiers.onto {
-    onto == place and feeder < usual.links.size and usual.links[feeder].load > 0.0
+    onto == place and feeder < plan.links.size and plan.links[feeder].load > 0.0
   }
 }
 
 // A link that's offered overflow is sized for its bursts. One that has no feeders, or only idle
-// ones, has its usual equipment.
-pub spec fn is_sized_at(network: Network, usual: Plan, place: Int, sized: BurstLink) -> Bool {
+// ones, has the equipment that it has without bursts.
+pub spec fn is_sized_at(network: Network, plan: Plan, place: Int, sized: BurstLink) -> Bool {
   opaque
 
-  0 <= place < min(network.links.size, usual.links.size)
-    and if is_offered_overflow(network, usual, place) {
+  0 <= place < min(network.links.size, plan.links.size)
+    and if is_offered_overflow(network, plan, place) {
       is_sized(network.links[network.tiers.links[place]], sized.equipment, sized.hourly)
     } else {
-      identical(sized.equipment, usual.links[place].equipment)
+      identical(sized.equipment, plan.links[place].equipment)
     }
 }
 
@@ -143,13 +143,13 @@ fn own_loads(network: Network, place: Size) -> List<Load> {
   network.traffic(network.tiers.links[place]).map(mean => Load { mean })
 }
 
-// `usual` is the plan that doesn't allow for bursts. As there, each round sizes one tier, starting
+// `plan` is the one that doesn't allow for bursts. As there, each round sizes one tier, starting
 // with the farthest from the final links.
-pub fn dimension(network: Network, usual: Plan) -> BurstPlan {
+pub fn dimension(network: Network, plan: Plan) -> BurstPlan {
   claim if succeeds { result.links.size == network.links.size }
   claim if succeeds {
     every place, sized in result.links {
-      is_sized_at(network, usual, place, sized) and has_figures(sized)
+      is_sized_at(network, plan, place, sized) and has_figures(sized)
     }
   }
 
@@ -171,18 +171,18 @@ pub fn dimension(network: Network, usual: Plan) -> BurstPlan {
   var links = List.filled(network.links.size, BurstLink {})
   for tier in reverse 0..starts.size - 1 {
     // The later tiers are finished, so this one's loads have settled.
-    invariant is_planned_from(network, usual, links, starts[tier])
+    invariant is_planned_from(network, plan, links, starts[tier])
 
     start = starts[tier]
 
     // The prover can't follow a pass that fails, so a link that costs too much is none.
     sized = parallel.filled_by(starts[tier + 1] - start, at => {
-      some(size_link(network, usual, links, start + at)) catch TooCostly(_) { none }
+      some(size_link(network, plan, links, start + at)) catch TooCostly(_) { none }
     })
 
     spec (before, found) = (links, sized)
     prove every at, made in found {
-      if made is some(link) { is_planned(network, usual, before, start + at, link) }
+      if made is some(link) { is_planned(network, plan, before, start + at, link) }
     }
 
     for at, link in take sized {
@@ -192,13 +192,13 @@ pub fn dimension(network: Network, usual: Plan) -> BurstPlan {
       }
 
       invariant every place in start..start + at {
-        is_planned(network, usual, before, place, links[place])
+        is_planned(network, plan, before, place, links[place])
       }
 
       links[start + at] = take link else fail TooCostly {}
     }
 
-    proof tier_is_planned(network, usual, tier, before, links)
+    proof tier_is_planned(network, plan, tier, before, links)
   }
 
   var cost: Money = 0
@@ -210,8 +210,8 @@ pub fn dimension(network: Network, usual: Plan) -> BurstPlan {
 }
 
 // Sizes the link at `place`, whose feeders are among `links` already.
-fn size_link(network: Network, usual: Plan, links: [BurstLink], place: Size) -> BurstLink {
-  claim if succeeds { is_sized_at(network, usual, place, result) }
+fn size_link(network: Network, plan: Plan, links: [BurstLink], place: Size) -> BurstLink {
+  claim if succeeds { is_sized_at(network, plan, place, result) }
   claim if succeeds { has_figures(result) }
   claim if succeeds and are_feeders_ready(network, links, place) {
     has_loads(network, place, result) and is_settled(network, links, place, result.hourly)
@@ -220,10 +220,10 @@ fn size_link(network: Network, usual: Plan, links: [BurstLink], place: Size) -> 
   link = network.links[network.tiers.links[place]]
   loads = settle(network, links, place)
 
-  // For random traffic the method is Erlang B, so a link that's offered no overflow keeps its usual
-  // size. Sizing it again could round the other way.
-  var bought = usual.links[place].equipment
-  if has_busy_feeder(network, usual, place) {
+  // For random traffic the method is Erlang B, so a link that's offered no overflow keeps its size
+  // in `plan`. Sizing it again could round the other way.
+  var bought = plan.links[place].equipment
+  if has_busy_feeder(network, plan, place) {
     modules = fewest_modules(link, loads, bought.modules)
     bought = equipment.buy(modules * link.module_size, link.module_size, link.price)
   }
@@ -241,12 +241,12 @@ fn size_link(network: Network, usual: Plan, links: [BurstLink], place: Size) -> 
   }
 }
 
-fn has_busy_feeder(network: Network, usual: Plan, place: Size) -> Bool {
-  claim result == is_offered_overflow(network, usual, place)
+fn has_busy_feeder(network: Network, plan: Plan, place: Size) -> Bool {
+  claim result == is_offered_overflow(network, plan, place)
 
   starts = network.tiers.feeder_starts
   network.tiers.has_feeders(place)
-    and usual.links[starts[place]..starts[place + 1]].any(feeder => feeder.load > 0.0)
+    and plan.links[starts[place]..starts[place + 1]].any(feeder => feeder.load > 0.0)
 }
 
 // Returns a link's own traffic in each hour, plus the overflow of its feeders among `links`.

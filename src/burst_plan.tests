@@ -1,9 +1,11 @@
 import ./plain_bursts { agrees }
 import ./samples
 
+fn without_bursts(network: Network) -> Plan { plan.dimension(network) }
+
 // The plan's links, in the network's order.
 fn planned(network: Network) -> List<BurstLink> {
-  links = dimension(network, plan.dimension(network)).links
+  links = dimension(network, without_bursts(network)).links
   network.tiers.places.map(place => links[place])
 }
 
@@ -38,7 +40,7 @@ test "idle feeders change no size, even where a load's last bit decides it" (per
   for bits in edge - 8..edge + 8 {
     link = "a,,1,1,0.{target.zero_pad(2)},{F64.from_bits(bits)},0"
     network = samples.of_rows([link, "b,a,1,1,,0,0", "c,a,30,1,,0,0", "d,c,1,1,,0,0"])
-    expect planned(network)[0].equipment == plan.dimension(network).links[0].equipment
+    expect planned(network)[0].equipment == without_bursts(network).links[0].equipment
   }
 }
 
@@ -53,8 +55,8 @@ test "a cost or a total that bursts make too large for money is refused" {
   // The final link has 17 circuits without bursts, and 32 with them.
   (direct, final) = each(("0", "5000000000000000"), ("500000000000000", "2000000000000000"))
   network = samples.of_rows(["direct,final,1,{direct},0.1,100,0", "final,,1,{final},,0,0"])
-  usual = plan.dimension(network)
-  expect dimension(network, usual) fails TooCostly {}
+  plan = without_bursts(network)
+  expect dimension(network, plan) fails TooCostly {}
 }
 
 test "the search finds the same size from any guess" {
@@ -91,13 +93,13 @@ test "a national network's day matches the plain version" {
   expect_plain_plan(samples.national(1, 24, 400.0))
 }
 
-test "a link that takes no overflow keeps its usual equipment" (seed: u64) {
+test "a link that takes no overflow has the equipment that it has without bursts" (seed: u64) {
   network = samples.generated(seed, 10, 2)
-  (links, usual) = (planned(network), plan.dimension(network))
+  (links, plan) = (planned(network), without_bursts(network))
   for i, sized in links {
     feeders = List.filled_by(links.size, at => at).filter(at => network.links[at].overflow == i)
     if feeders.all(feeder => links[feeder].equipment.circuits == 0) {
-      expect sized.equipment == usual.links[network.tiers.places[i]].equipment
+      expect sized.equipment == plan.links[network.tiers.places[i]].equipment
     }
   }
 }

@@ -11,7 +11,7 @@ import ./input { Invalid }
 import ./network { Network }
 import ./outage
 import ./pieces
-import ./plan
+import ./plan { dimension }
 import ./report { Report }
 import ./sheet
 
@@ -90,20 +90,20 @@ fn stop_printing(error: io.Error) -> u8 {
 fn run(options: Options) -> u8 {
   network = read_network(options.file?.path(), options.target)
   if network.links.size <= few_links { cores.at_most(1) }
-  sized = plan.dimension(network)
+  plan = dimension(network)
   if options.bursts {
-    bursts = burst_plan.dimension(network, sized)
-    if options.csv { return print_text(sheet.text(network, sized, bursts)) }
+    bursts = burst_plan.dimension(network, plan)
+    if options.csv { return print_text(sheet.text(network, plan, bursts)) }
     losses = burst_outage.each_link(network, bursts)
-    return print(Report.new(network, network.total_traffic(), sized, losses, bursts))
+    return print(Report.new(network, network.total_traffic(), plan, losses, bursts))
   }
 
-  if options.csv { return print_text(sheet.text(network, sized)) }
+  if options.csv { return print_text(sheet.text(network, plan)) }
 
   // The total has to be added up in order, on one core, so the others get on with the outages.
   (offered, outages) =
-    parallel.both_complete(() => network.total_traffic(), () => outage.each_link(network, sized))
-  print(Report.new(network, offered, sized, outages))
+    parallel.both_complete(() => network.total_traffic(), () => outage.each_link(network, plan))
+  print(Report.new(network, offered, plan, outages))
 }
 
 fn stop(exit: Exit, message: Str) -> u8 {

@@ -24,12 +24,12 @@ table Column   | heading: Str   | needs_bursts: Bool {
   note         | "note"         | false
 }
 
-// If there's a plan for bursts, the rows give that, and `usual` is only compared with it.
-pub fn text(network: Network, usual: Plan, bursts: BurstPlan? = none) -> Text {
+// If there's a plan for bursts, the rows give that, and `plan` is only compared with it.
+pub fn text(network: Network, plan: Plan, bursts: BurstPlan? = none) -> Text {
   columns = Column.all.filter(column => bursts is not none or not column.needs_bursts)
   var written = "{columns.map(column => column.heading).join(",")}\n"
   for link in 0..network.links.size {
-    row = Row.new(network, usual, bursts, link)
+    row = Row.new(network, plan, bursts, link)
     for at, column in columns {
       if at > 0 { written.push(',') }
       written.add(row.cell(network, column))
@@ -54,26 +54,26 @@ type Row {
 }
 
 // The row has the equipment at this place in the plan that was asked for.
-spec fn has_equipment(row: Row, usual: Plan, bursts: BurstPlan?, place: Int) -> Bool {
-  plain = usual.links.get(place) else return false
+spec fn has_equipment(row: Row, plan: Plan, bursts: BurstPlan?, place: Int) -> Bool {
+  plain = plan.links.get(place) else return false
   wanted = if bursts is some(sized) { sized.links.get(place)?.equipment } else { plain.equipment }
   wanted is some(bought)
     and identical(row.equipment, bought)
     and row.extra_circuits == bought.circuits - plain.equipment.circuits
 }
 
-fn Row.new(network: Network, usual: Plan, bursts: BurstPlan?, link: Size) -> Row {
+fn Row.new(network: Network, plan: Plan, bursts: BurstPlan?, link: Size) -> Row {
   // The plans are in another order than the input, but a row never has another link's equipment.
   claim result.link == link, network.tiers.links.has(link)
   claim every at, planned in network.tiers.links {
-    if planned == link { has_equipment(result, usual, bursts, at) }
+    if planned == link { has_equipment(result, plan, bursts, at) }
   }
 
   // Just the links that take overflow are called approximate.
   claim result.is_approximate == network.links.any(feeder => feeder.overflow == link)
 
   place = network.tiers.places[link]
-  plain = usual.links[place]
+  plain = plan.links[place]
   is_approximate = network.tiers.has_feeders(place)
   if bursts is some(allowed_for) {
     sized = allowed_for.links[place]

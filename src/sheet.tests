@@ -3,26 +3,27 @@ import ./burst_outage
 import ./input
 import ./network { Money }
 import ./outage
+import ./plan { dimension }
 import ./report { Report }
 import ./samples
 
 const approximate = "approximate: figures rest on overflow"
 
 fn sheet_of(network: Network, has_bursts: Bool = false) -> Text {
-  usual = plan.dimension(network)
-  text(network, usual, if has_bursts { burst_plan.dimension(network, usual) } else { none })
+  plan = dimension(network)
+  text(network, plan, if has_bursts { burst_plan.dimension(network, plan) } else { none })
 }
 
 fn report_of(network: Network, has_bursts: Bool) -> Text {
-  usual = plan.dimension(network)
-  bursts: BurstPlan? = if has_bursts { burst_plan.dimension(network, usual) } else { none }
-  outages = if bursts is some(sized) {
-    burst_outage.each_link(network, sized)
+  plan = dimension(network)
+  bursts: BurstPlan? = if has_bursts { burst_plan.dimension(network, plan) } else { none }
+  outages = if bursts is some(shown) {
+    burst_outage.each_link(network, shown)
   } else {
-    outage.each_link(network, usual)
+    outage.each_link(network, plan)
   }
 
-  written = Report.new(network, network.total_traffic(), usual, outages, bursts)
+  written = Report.new(network, network.total_traffic(), plan, outages, bursts)
   written.pieces().flat_map(piece => written.bytes(piece)).into_text() else panic("it's UTF-8")
 }
 

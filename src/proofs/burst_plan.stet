@@ -33,20 +33,20 @@ spec fn are_feeders_ready(network: Network, links: [BurstLink], place: Int) -> B
 
 spec fn is_planned(
   network: Network,
-  usual: Plan,
+  plan: Plan,
   links: [BurstLink],
   place: Int,
   sized: BurstLink,
 ) -> Bool {
-  is_sized_at(network, usual, place, sized)
+  is_sized_at(network, plan, place, sized)
     and has_figures(sized)
     and has_loads(network, place, sized)
     and is_settled(network, links, place, sized.hourly)
 }
 
-spec fn is_planned_from(network: Network, usual: Plan, links: [BurstLink], start: Size) -> Bool {
+spec fn is_planned_from(network: Network, plan: Plan, links: [BurstLink], start: Size) -> Bool {
   links.size == network.links.size
-    and every place in start..links.size { is_planned(network, usual, links, place, links[place]) }
+    and every place in start..links.size { is_planned(network, plan, links, place, links[place]) }
 }
 
 proof fn feeders_are_found(network: Network, place: Size) {
@@ -56,7 +56,7 @@ proof fn feeders_are_found(network: Network, place: Size) {
 
 proof fn tier_is_planned(
   network: Network,
-  usual: Plan,
+  plan: Plan,
   tier: Size,
   before: [BurstLink],
   links: [BurstLink],
@@ -66,15 +66,15 @@ proof fn tier_is_planned(
   spec start = network.tiers.starts[tier]
   spec end = network.tiers.starts[tier + 1]
 
-  require is_planned_from(network, usual, before, end), links.size == before.size
+  require is_planned_from(network, plan, before, end), links.size == before.size
   require every place in end..links.size { identical(links[place], before[place]) }
-  require every place in start..end { is_planned(network, usual, before, place, links[place]) }
+  require every place in start..end { is_planned(network, plan, before, place, links[place]) }
 
-  claim is_planned_from(network, usual, links, start)
+  claim is_planned_from(network, plan, links, start)
 
   // All these links' feeders were finished before this tier, and haven't changed.
   prove every place in start..links.size {
-    is_planned(network, usual, links, place, links[place])
+    is_planned(network, plan, links, place, links[place])
   } by {
     (first, last) = (network.tiers.first_feeder(place), network.tiers.first_feeder(place + 1))
     prove first >= end
