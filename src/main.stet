@@ -1,19 +1,15 @@
 import cli
 import cores
 import io
-import parallel
 import system
-import ./burst_outage
-import ./burst_plan
 import ./equipment { TooCostly }
 import ./erlang { Target }
 import ./input { Invalid }
 import ./network { Network }
-import ./outage
 import ./pieces
-import ./plan { dimension }
 import ./report { Report }
 import ./sheet
+import ./sizes { Sizes }
 
 // Sizes telephone links for a blocking target, allowing for overflow between them.
 // FILE is CSV, with the header link,overflow,module,price,target and then a name for each hour.
@@ -90,20 +86,9 @@ fn stop_printing(error: io.Error) -> u8 {
 fn run(options: Options) -> u8 {
   network = read_network(options.file?.path(), options.target)
   if network.links.size <= few_links { cores.at_most(1) }
-  plan = dimension(network)
-  if options.bursts {
-    bursts = burst_plan.dimension(network, plan)
-    if options.csv { return print_text(sheet.text(network, plan, bursts)) }
-    losses = burst_outage.each_link(network, bursts)
-    return print(Report.new(network, network.total_traffic(), plan, losses, bursts))
-  }
-
-  if options.csv { return print_text(sheet.text(network, plan)) }
-
-  // The total has to be added up in order, on one core, so the others get on with the outages.
-  (offered, outages) =
-    parallel.both_complete(() => network.total_traffic(), () => outage.each_link(network, plan))
-  print(Report.new(network, offered, plan, outages))
+  sizes = Sizes.new(network, options.bursts)
+  if options.csv { return print_text(sheet.text(network, sizes)) }
+  print(Report.new(network, sizes))
 }
 
 fn stop(exit: Exit, message: Str) -> u8 {

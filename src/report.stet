@@ -1,14 +1,12 @@
 // Words a plan for the engineer, in pieces that can be written on any core.
 import parallel
 import unicode
-import ./burst_plan { BurstLink, BurstPlan }
 import ./columns { Cells, Ruler, Writer, to_units }
-import ./equipment { Equipment }
 import ./erlang { Target }
 import ./network { Network }
 import ./outage { Outages }
 import ./peaks { first_peak }
-import ./plan { Plan }
+import ./sizes { Sizes, Totals }
 
 const rows_per_piece = 1024
 
@@ -28,21 +26,27 @@ const bursts_note = """
     A link that takes overflow may still block several times its target.
   """
 
-// Each table has a row for every link.
-pub type Table = sizes | losses
+// In each list of headings, one that starts with > is aligned right.
+const random_headings =
+  "link,overflow,>modules,>circuits,>cost,busiest hour,>erlangs,>blocking,>target"
 
-// A heading that starts with > is aligned right.
-table headings(of: Table, has_bursts: Bool) -> Str {
-  :sizes  | false => "link,overflow,>modules,>circuits,>cost,busiest hour,>erlangs,>blocking,>target"
-  :sizes  | true  => burst_headings
-  :losses | _     => "link,>erlang-hours,worst hour,>erlangs,>links over target,worst hit,>blocking"
-}
-
-const burst_headings: Text = "link,overflow,>modules,>circuits,>extra,>cost,"
+const bursts_headings: Text = "link,overflow,>modules,>circuits,>extra,>cost,"
   + "busiest hour,worst hour,>erlangs,>peakedness,>blocking,>target"
+
+const losses_headings =
+  "link,>erlang-hours,worst hour,>erlangs,>links over target,worst hit,>blocking"
+
+// What depends on how the plan treats overflow.
+table Wording | hour: Str | size_headings: Str | note: Str {
+  random      | "busiest" | random_headings    | random_note
+  bursts      | "worst"   | bursts_headings    | bursts_note
+}
 
 const losses_title =
   "Losing a link: the extra traffic that's lost, and the other links that then miss their targets"
+
+// Each table has a row for every link.
+pub type Table = sizes | losses
 
 pub type Piece = words(Text) | rows(Rows)
 
@@ -52,21 +56,19 @@ pub data Rows { of: Table, widths: List<Int>, start: Size, end: Size }
 pub type Report {
   network: read Network,
   offered: List<F64>,  // The network's total traffic in each hour.
-  plan: read Plan,
-  bursts: read BurstPlan?,  // If there is one, it's reported, and `plan` is only compared with it.
-  outages: read Outages,
+  sizes: read Sizes,
+  outages: Outages,
+  wording: Wording,
   percent_places: Size,
   has_plain_names: Bool,
   has_plain_hours: Bool,
 }
 
-pub fn Report.new(
-  network: Network,
-  take offered: List<F64>,
-  plan: Plan,
-  outages: Outages,
-  bursts: BurstPlan? = none,
-) -> Report {
+pub fn Report.new(network: Network, sizes: Sizes) -> Report {
+  // The total has to be added up in order, on one core, so the others get on with the outages.
+  (offered, outages) =
+    parallel.both_complete(() => network.total_traffic(), () => sizes.outages(network))
+
   // With fewer places than a target has, blocking that meets it could be rounded to above it.
   percent_places = parallel.reduce(
     network.links,
@@ -78,9 +80,9 @@ pub fn Report.new(
   Report {
     network,
     offered,
-    plan,
-    bursts,
+    sizes,
     outages,
+    wording: if sizes.has_bursts() { :bursts } else { :random },
     percent_places,
     has_plain_names: columns.is_printable_ascii(network.names.text),
     has_plain_hours: network.hours.all(hour => columns.is_printable_ascii(hour)),
@@ -88,15 +90,14 @@ pub fn Report.new(
 }
 
 pub fn Report.pieces(self) -> List<Piece> {
-  (hour, note) = if @bursts is none { ("busiest", random_note) } else { ("worst", bursts_note) }
-  sizes_title = "Sizes, with each link's load and blocking in its {hour} hour"
+  sizes_title = "Sizes, with each link's load and blocking in its {@wording.hour} hour"
   var pieces: List<Piece> = [
-    :words("{summary(@network, @offered, @plan, @bursts)}\n{sizes_title}\n"),
+    :words("{summary(@network, @offered, @sizes.totals())}\n{sizes_title}\n"),
   ]
   pieces.append(@table_pieces(:sizes))
   pieces.push(:words("\n{losses_title}\n"))
   pieces.append(@table_pieces(:losses))
-  pieces.push(:words("\n{approximation_note}\n  {note}\n"))
+  pieces.push(:words("\n{approximation_note}\n  {@wording.note}\n"))
   pieces
 }
 
@@ -111,25 +112,20 @@ pub fn Report.bytes(self, piece: Piece) -> List<u8> {
   }
 }
 
-fn summary(network: Network, offered: [F64], plan: Plan, bursts: BurstPlan? = none) -> Text {
-  var circuits = plan.links.sum(link => Int(link.equipment.circuits)), cost = plan.cost
-  var extras = List<List<Text>>()
-  if bursts is some(sized) {
-    needed = sized.links.sum(link => Int(link.equipment.circuits))
-    extra_circuits = with_sign((needed - circuits).with_commas())
-    extra_cost = with_sign((sized.cost - cost).text().with_commas())
-    extras.push(["For bursts", "{extra_circuits} circuits, {extra_cost}"])
-    (circuits, cost) = (needed, sized.cost)
-  }
-
+fn summary(network: Network, offered: [F64], totals: Totals) -> Text {
   var rows: List<List<Text>> = [
     ["Links", network.links.size.with_commas()],
-    ["Circuits", circuits.with_commas()],
-    ["Cost", cost.text().with_commas()],
+    ["Circuits", totals.needed.circuits.with_commas()],
+    ["Cost", totals.needed.cost.text().with_commas()],
   ]
 
+  if totals.extra is some(extra) {
+    circuits = with_sign(extra.circuits.with_commas())
+    cost = with_sign(extra.cost.text().with_commas())
+    rows.push(["For bursts", "{circuits} circuits, {cost}"])
+  }
+
   busiest = busiest_total(offered)
-  rows.append(extras)
   rows.push([
     "Busiest hour",
     "{network.hours[busiest]}, with {offered[busiest].to_fixed(2)} erlangs",
@@ -147,6 +143,13 @@ fn busiest_total(offered: [F64]) -> Size {
   offered.find_where(total => total >= least_tie) else panic("the greatest ties with itself")
 }
 
+fn Report.headings(self, of: Table) -> Str {
+  match of {
+    :sizes => @wording.size_headings
+    :losses => losses_headings
+  }
+}
+
 // Measures a table, and cuts it into pieces.
 fn Report.table_pieces(self, of: Table) -> List<Piece> {
   count = @network.links.size
@@ -157,7 +160,7 @@ fn Report.table_pieces(self, of: Table) -> List<Piece> {
   ruler = parallel.fold(
     ranges.size,
     ranges.size,
-    Ruler.new(headings(of, @bursts is not none).split(',').count()),
+    Ruler.new(@headings(of).split(',').count()),
     (edit part, piece) => @add_rows(of, ranges[piece].0, ranges[piece].1, edit part),
     (edit part, take later) => part.include(later),
   )
@@ -168,11 +171,7 @@ fn Report.table_pieces(self, of: Table) -> List<Piece> {
 fn Report.add_rows<C: Cells>(self, of: Table, start: Size, end: Size, edit cells: C) {
   if start == 0 { @add_headings(of, edit cells) }
   match of {
-    :sizes => if @bursts is some(bursts) {
-      for number in start..end {
-        @add_burst_size(number, bursts.links[@network.tiers.places[number]], edit cells)
-      }
-    } else {
+    :sizes => {
       @prefetch_sizes(start, end)
       for number in start..end { @add_size(number, edit cells) }
     }
@@ -186,8 +185,7 @@ fn Report.add_rows<C: Cells>(self, of: Table, start: Size, end: Size, edit cells
 
 // A row's facts are scattered in memory, so those of many rows are fetched at once.
 fn Report.prefetch_sizes(self, start: Size, end: Size) {
-  for place in @network.tiers.places[start..end] { @plan.links.prefetch(place) }
-
+  @sizes.prefetch(@network, start, end)
   @network.names.prefetch(@network.links[start..end].filter_map(link => link.overflow))
 }
 
@@ -201,7 +199,7 @@ fn Report.prefetch_losses(self, places: [Size]) {
 }
 
 fn Report.add_headings<C: Cells>(self, of: Table, edit cells: C) {
-  for heading in headings(of, @bursts is not none).split(',') {
+  for heading in @headings(of).split(',') {
     if heading.strip_prefix(">") is some(text) {
       cells.right()
       cells.prepend(text)
@@ -214,50 +212,25 @@ fn Report.add_headings<C: Cells>(self, of: Table, edit cells: C) {
 }
 
 fn Report.add_size<C: Cells>(self, number: Size, edit cells: C) {
-  place = @network.tiers.places[number]
-  sized = @plan.links[place]
-  is_approximate = @network.tiers.has_feeders(place)
+  row = @sizes.row(@network, number)
+  (bought, has_burst_columns) = (row.equipment, @wording is :bursts)
 
-  @start_size(number, sized.equipment, edit cells)
-  add_decimal(sized.equipment.cost.units, 2, edit cells)
-  cells.left(@network.hours[sized.busiest_hour], @has_plain_hours)
-  add_figure(sized.load, is_approximate, edit cells)
-  @end_size(number, sized.blocking, is_approximate, edit cells)
-}
-
-fn Report.add_burst_size<C: Cells>(self, number: Size, sized: BurstLink, edit cells: C) {
-  place = @network.tiers.places[number]
-  extra = sized.equipment.circuits - @plan.links[place].equipment.circuits
-  is_approximate = @network.tiers.has_feeders(place)
-
-  @start_size(number, sized.equipment, edit cells)
-  add_decimal(extra.abs(), 0, edit cells)
-  cells.prepend(if extra < 0 { "-" } else { "+" })
-  add_decimal(sized.equipment.cost.units, 2, edit cells)
-  cells.left(@network.hours[sized.busiest_hour], @has_plain_hours)
-  cells.left(@network.hours[sized.worst_hour], @has_plain_hours)
-  add_figure(sized.load.mean, is_approximate, edit cells)
-  add_figure(sized.load.peakedness(), is_approximate, edit cells)
-  @end_size(number, sized.blocking, is_approximate, edit cells)
-}
-
-inline fn Report.start_size<C: Cells>(self, number: Size, bought: Equipment, edit cells: C) {
   @add_name(number, edit cells)
   @add_name(@network.links[number].overflow, edit cells)
   add_decimal(bought.module_size, 0, edit cells)
   cells.prepend(" x ")
   cells.prepend_decimal(bought.modules, 0)
   add_decimal(bought.circuits, 0, edit cells)
-}
+  if has_burst_columns { add_signed(row.extra_circuits, edit cells) }
+  add_decimal(bought.cost.units, 2, edit cells)
+  cells.left(@network.hours[row.busiest_hour], @has_plain_hours)
+  if has_burst_columns { cells.left(@network.hours[row.worst_hour], @has_plain_hours) }
+  add_figure(row.load.mean, row.is_approximate, edit cells)
+  if has_burst_columns {
+    add_figure(row.load.peakedness(), row.is_approximate, edit cells)
+  }
 
-inline fn Report.end_size<C: Cells>(
-  self,
-  number: Size,
-  blocking: F64,
-  is_approximate: Bool,
-  edit cells: C,
-) {
-  @add_blocking(blocking, is_approximate, edit cells)
+  @add_blocking(row.blocking, row.is_approximate, edit cells)
   (units, places) = percent(@network.links[number].target)
   add_percent(units, places, edit cells)
   cells.end_row()
@@ -304,6 +277,11 @@ inline fn add_percent<C: Cells>(units: Int, places: Size, edit cells: C) {
   cells.right()
   cells.prepend("%")
   cells.prepend_decimal(units, places)
+}
+
+inline fn add_signed<C: Cells>(count: Int, edit cells: C) {
+  add_decimal(count.abs(), 0, edit cells)
+  cells.prepend(if count < 0 { "-" } else { "+" })
 }
 
 inline fn add_decimal<C: Cells>(units: Int, places: Size, edit cells: C) {

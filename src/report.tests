@@ -1,17 +1,10 @@
 import random
 import ./exhaustive
-import ./outage { each_link }
-import ./plan { dimension }
+import ./outputs { report_of }
 import ./samples
+import ./sizes { Amount }
 
-fn text(network: Network) -> Text {
-  plan = dimension(network)
-  outages = each_link(network, plan)
-  report = Report.new(network, network.total_traffic(), plan, outages)
-  report.pieces().flat_map(piece => report.bytes(piece)).into_text() else panic("it's UTF-8")
-}
-
-fn report_on(rows: [Str]) -> Text { text(samples.of_rows(rows)) }
+fn report_on(rows: [Str]) -> Text { report_of(samples.of_rows(rows)) }
 
 // The rows that begin with a link's name, with one space between cells.
 fn rows_for(report: Str, name: Str) -> List<Text> {
@@ -52,8 +45,7 @@ test "the summary's differences for bursts have a sign each, and commas" {
   )
 
   network = samples.of_rows([rows])
-  plan = dimension(network)
-  written = summary(network, network.total_traffic(), plan, burst_plan.dimension(network, plan))
+  written = summary(network, network.total_traffic(), Sizes.new(network, true).totals())
   expect rows_for(written, "For") == ["For bursts {expected}"]
 }
 
@@ -73,7 +65,7 @@ test "it and its traffic are those that adding up in decimal gives" (seed: u64, 
 
   for (last, hour) in [("0.01,0.01", "am"), ("0.01,0", "am"), ("0,0.01", "pm")] {
     network = samples.of_rows([rows.join("\n"), "last,,1,1,,{last}"])
-    unsized = Plan { links: [], settled_loads: [], cost: 0 }
+    unsized = Totals { needed: Amount { circuits: 0, cost: 0 } }
     expect rows_for(summary(network, network.total_traffic(), unsized), "Busiest")
       == ["Busiest hour {hour}, with {total + 0.01} erlangs"]
   }
@@ -89,7 +81,7 @@ test "a name can't send control characters to the terminal" {
 }
 
 fn expect_exhaustive_report(network: Network) {
-  sections = text(network).split_text("\n\n")
+  sections = report_of(network).split_text("\n\n")
   expected = exhaustive.tables(network)
   expect sections[0].lines() == expected[0].lines()
   expect sections[1].lines()[1..] == expected[1].lines()

@@ -1,31 +1,10 @@
 import csv
-import ./burst_outage
 import ./input
 import ./network { Money }
-import ./outage
-import ./plan { dimension }
-import ./report { Report }
+import ./outputs { report_of, sheet_of }
 import ./samples
 
 const approximate = "approximate: figures rest on overflow"
-
-fn sheet_of(network: Network, has_bursts: Bool = false) -> Text {
-  plan = dimension(network)
-  text(network, plan, if has_bursts { burst_plan.dimension(network, plan) } else { none })
-}
-
-fn report_of(network: Network, has_bursts: Bool) -> Text {
-  plan = dimension(network)
-  bursts: BurstPlan? = if has_bursts { burst_plan.dimension(network, plan) } else { none }
-  outages = if bursts is some(shown) {
-    burst_outage.each_link(network, shown)
-  } else {
-    outage.each_link(network, plan)
-  }
-
-  written = Report.new(network, network.total_traffic(), plan, outages, bursts)
-  written.pieces().flat_map(piece => written.bytes(piece)).into_text() else panic("it's UTF-8")
-}
 
 // Fails unless each row has a cell for each heading.
 fn read_column(sheet: Str, heading: Str) -> List<Text> {
