@@ -48,10 +48,10 @@ const losses_title =
 // Each table has a row for every link.
 pub type Table = sizes | losses
 
-pub type Piece = words(Text) | rows(Rows)
+pub type Piece = words(Text) | part(TablePart)
 
 // Some of a table's rows, after its headings if they're the first.
-pub data Rows { of: Table, widths: List<Int>, start: Size, end: Size }
+pub data TablePart { of: Table, widths: List<Int>, start: Size, end: Size }
 
 pub type Report {
   network: read Network,
@@ -104,9 +104,9 @@ pub fn Report.pieces(self) -> List<Piece> {
 pub fn Report.bytes(self, piece: Piece) -> List<u8> {
   match piece {
     :words(text) => copy text.bytes
-    :rows(rows) => {
-      var writer = Writer.new(rows.widths, rows.end - rows.start + Int(rows.start == 0))
-      @add_rows(rows.of, rows.start, rows.end, edit writer)
+    :part(part) => {
+      var writer = Writer.new(part.widths, part.end - part.start + Int(part.start == 0))
+      @add_rows(part.of, part.start, part.end, edit writer)
       writer.into_bytes()
     }
   }
@@ -165,7 +165,7 @@ fn Report.table_pieces(self, of: Table) -> List<Piece> {
     (edit part, take later) => part.include(later),
   )
 
-  ranges.map(((start, end)) => Piece.rows(Rows { of, widths: ruler.widths, start, end }))
+  ranges.map(((start, end)) => Piece.part(TablePart { of, widths: ruler.widths, start, end }))
 }
 
 fn Report.add_rows<C: Cells>(self, of: Table, start: Size, end: Size, edit cells: C) {
