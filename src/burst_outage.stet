@@ -6,10 +6,10 @@
 import math
 import parallel
 import ./burst_plan { BurstPlan }
-import ./erlang
 import ./network { Network }
 import ./outage { Outage, Outages }
 import ./peaks { first_peak }
+import ./targets
 import ./wilkinson { Load, Outcome }
 
 pub fn each_link(network: Network, bursts: BurstPlan) -> Outages {
@@ -58,7 +58,7 @@ fn follow(
       worst = max(worst, outcome.blocking)
     }
 
-    if not erlang.meets(worst, network.links[link].target) { outage.add_overload(link, worst) }
+    if not targets.meets(worst, network.links[link].target) { outage.add_overload(link, worst) }
     next = network.links[link].overflow
   }
 

@@ -3,11 +3,11 @@ part proofs/burst_plan
 
 import parallel
 import ./equipment { Equipment, TooCostly }
-import ./erlang
 import ./network { Link, Money, Network }
 import ./peaks { first_peak, is_first_peak }
 import ./plan { Plan }
 import ./recurrence
+import ./targets
 import ./wilkinson { Load, Outcome, outcome_of }
 
 pub data BurstLink {
@@ -314,7 +314,7 @@ fn are_enough(modules: Size, link: Link, loads: [Load]) -> Bool {
   claim result == is_enough(modules * link.module_size, loads, link)
 
   outcomes = wilkinson.offer(loads, modules * link.module_size)
-  outcomes.all(outcome => erlang.meets(outcome.blocking, link.target))
+  outcomes.all(outcome => targets.meets(outcome.blocking, link.target))
 }
 
 // Returns the hour with the most blocking, then the most load, and then the first.

@@ -13,6 +13,7 @@ import ./recurrence {
   inverse_blocking, inverse_from, is_blocking, is_enough, is_fewest, is_from_recurrence,
   is_unblocked,
 }
+import ./targets { Target, inverse_goal }
 
 // A block is this many rows of lanes, which is enough that a step never waits for the one before.
 const rows = 8
@@ -30,10 +31,6 @@ const steps_per_test = 8
 
 // One circuit meets any target at this load, so a search needn't tell lighter ones apart.
 const lightest_load = 1e-12
-
-// The largest share of calls that may be blocked.
-pub type Target = Share where 0 < it < 1
-pub type Share = Decimal(9)
 
 // Says that the loads from `start` up to `end` in a list are each offered to this many circuits.
 pub data Span { circuits: Size, start: Size, end: Size }
@@ -404,29 +401,3 @@ inline fn count_circuit(
     inverse[k] = add_circuit(inverse[k], n, per_erlang[k])
   }
 }
-
-pub fn meets(share_blocked: F64, target: Target) -> Bool {
-  claim result == (share_blocked <= 1.0 / recurrence.goal(target))
-
-  share_blocked <= most_blocking(target)
-}
-
-pub simd fn all_meet(shares_blocked: [F64], target: Target) -> Bool {
-  claim result == every share in shares_blocked { meets(share, target) }
-
-  most = most_blocking(target)
-  var misses: u64 = 0
-  for at, share in shares_blocked {
-    invariant (misses == 0) == every earlier in shares_blocked[..at] { meets(earlier, target) }
-
-    misses |= if share <= most { 0 } else { 1 }
-  }
-
-  misses == 0
-}
-
-fn most_blocking(target: Target) -> F64 { 1.0 / inverse_goal(target) }
-
-// The least 1/B that meets a target. The slack keeps a rounding error from buying a module where
-// blocking equals the target exactly, as it does for 3 erlangs on one circuit at 0.75.
-fn inverse_goal(target: Target) -> F64 { (1.0 - 1e-12) / F64(target) }

@@ -2,6 +2,7 @@ import random
 import ./exhaustive
 import ./plain
 import ./samples
+import ./targets { Share, meets }
 
 data TrunkGroup { circuits: Size, loads: List<F64> }
 
@@ -186,17 +187,6 @@ test "the slack on a target is one part in 10^12, and no more" {
   (within, beyond) = (1.0 + 2.0 * 0.99e-12, 1.0 + 2.0 * 1.01e-12)
   expect circuits_for(within, 0.5) == 1 and meets(one_blocking(1, within), 0.5)
   expect circuits_for(beyond, 0.5) == 2 and not meets(one_blocking(1, beyond), 0.5)
-}
-
-test "one hour that misses the target is noticed, wherever it is" {
-  (hours, miss) = (each(1, 8, 37), each(0.01 * (1.0 + 1.01e-12), 1.0, F64.nan()))
-  passing = List.filled(hours, 0.01 * (1.0 + 0.99e-12))
-  expect all_meet(passing, 0.01)
-  for hour in 0..hours {
-    var shares = copy passing
-    shares[hour] = miss
-    expect not all_meet(shares, 0.01)
-  }
 }
 
 fn expect_plain_circuits(demands: [Demand]) {

@@ -5,9 +5,9 @@
 import math
 import unicode
 import ./equipment
-import ./erlang { Target }
 import ./network { Money, Network }
 import ./plan { Plan, SizedLink }
+import ./targets { Target }
 
 type Percent = Decimal(7)
 

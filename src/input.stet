@@ -1,10 +1,10 @@
 // Reads a network from CSV, with a row for each link and a column for each hour.
 import csv
-import ./erlang { Share, Target }
 import ./hundredths { Scanner, cell_start, plain_value }
 import ./names { Index, Names }
-import ./traffic { Location, Traffic, from_hundredths }
 import ./network { Link, ModuleSize, Money, Network, Price, max_erlangs, max_module_size }
+import ./targets { Share, Target }
+import ./traffic { Location, Traffic, from_hundredths }
 
 const link_columns: List<Text> = ["link", "overflow", "module", "price", "target"]
 

@@ -3,13 +3,13 @@ import cores
 import io
 import system
 import ./equipment { TooCostly }
-import ./erlang { Target }
 import ./input { Invalid }
 import ./network { Network }
 import ./pieces
 import ./report { Report }
 import ./sheet
 import ./sizes { Sizes }
+import ./targets { Target }
 
 // Sizes telephone links for a blocking target, allowing for overflow between them.
 // FILE is CSV, with the header link,overflow,module,price,target and then a name for each hour.

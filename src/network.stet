@@ -1,7 +1,7 @@
 // The links that are to be sized, as the engineer describes them.
-import ./erlang { Target }
 import ./names { Names }
 import ./routes
+import ./targets { Target }
 import ./tiers { Tiers, has_route }
 import ./traffic { Location, Traffic }
 

@@ -11,6 +11,7 @@ import ./erlang { Span }
 import ./network { Network }
 import ./plan { Plan }
 import ./screen { Precision, Screen }
+import ./targets
 
 // How many outages a thread follows side by side, unless they'd have too many hours in all.
 const batch_size = 128
@@ -270,7 +271,7 @@ fn pass_links(
         lane += 1
       }
 
-      if not erlang.meets(worst, network.links[link].target) {
+      if not targets.meets(worst, network.links[link].target) {
         outages[wave.outage].add_overload(link, worst)
       }
     }

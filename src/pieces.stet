@@ -3,9 +3,9 @@
 // This supposes that each line is a row. If a quoted cell has a line break, its first line isn't a
 // valid row. Whenever a line isn't, this gives up, and leaves the whole text to `input.parse`.
 import cores
-import ./erlang { Target }
 import ./input { Layout, Rows }
 import ./network { Network }
+import ./targets { Target }
 
 // A piece stays in a core's own cache between being read and being parsed.
 pub const usual_size = 1000 * 1024

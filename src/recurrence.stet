@@ -1,6 +1,7 @@
 // The Erlang B recurrence for one link and one hour, which the claims compare the SIMD code with.
 // None of this is compiled.
-import ./erlang { Target }
+import ./erlang
+import ./targets { Target }
 
 // Whether these circuits meet the target at this load, to within one part in 10^12.
 pub spec fn is_enough(circuits: Int, load: F64, target: Target) -> Bool {

@@ -2,11 +2,11 @@
 import parallel
 import unicode
 import ./columns { Cells, Ruler, Writer, to_units }
-import ./erlang { Target }
 import ./network { Network }
 import ./outage { Outages }
 import ./peaks { first_peak }
 import ./sizes { Sizes, Totals }
+import ./targets { Target }
 
 const rows_per_piece = 1024
 

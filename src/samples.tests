@@ -1,11 +1,11 @@
 // Networks for tests.
 import math
 import random
-import ./erlang { Target }
 import ./input
 import ./names { Names }
-import ./traffic { Traffic }
 import ./network { Link, Network }
+import ./targets { Target }
+import ./traffic { Traffic }
 
 // Reads rows that have two hours, am and pm.
 pub fn of_rows(rows: [Str]) -> Network {

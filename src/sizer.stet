@@ -8,6 +8,7 @@ import ./network { Link, Network }
 import ./peaks { first_peak }
 import ./plan { SizedLink, are_loads, copy_loads_at, has_peak, is_sized, is_sized_at }
 import ./recurrence { is_blocking, is_enough }
+import ./targets
 
 // How many links a thread sizes side by side.
 pub const batch_size = 64
@@ -157,7 +158,7 @@ fn Sizer.pass_overflow(
     hours = @hours[span.start..span.end]
 
     // The proof of the target is about the whole recurrence, but these shares had a late start.
-    if not erlang.all_meet(shares, network.links[numbers[at]].target) {
+    if not targets.all_meet(shares, network.links[numbers[at]].target) {
       panic("a link misses its target")
     }
 
