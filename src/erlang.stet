@@ -7,13 +7,9 @@
 //
 // Where blocking is too small for a float, the reciprocal becomes infinite and stays so. That reads
 // back as a blocking of 0.
-part proofs/blocking, proofs/search
+part proofs/blocking
 
-import ./recurrence {
-  inverse_blocking, inverse_from, is_blocking, is_enough, is_fewest, is_from_recurrence,
-  is_unblocked,
-}
-import ./targets { Target, inverse_goal }
+import ./recurrence { inverse_from, is_blocking, is_from_recurrence, is_unblocked }
 
 // A block is this many rows of lanes, which is enough that a step never waits for the one before.
 const rows = 8
@@ -22,15 +18,6 @@ const lanes = rows * row_lanes
 
 // A late start changes 1/B by less than e to the minus this, as a share of it. That's 1e-24.
 const fade = 55.0
-
-// A search has more to keep in registers, so it takes fewer lanes.
-const search_lanes = 16
-
-// How many circuits a search adds before it looks whether it's done.
-const steps_per_test = 8
-
-// One circuit meets any target at this load, so a search needn't tell lighter ones apart.
-const lightest_load = 1e-12
 
 // Says that the loads from `start` up to `end` in a list are each offered to this many circuits.
 pub data Span { circuits: Size, start: Size, end: Size }
@@ -261,7 +248,7 @@ pub fn late_start(load: F64, circuits: Size, ahead: F64 = 0.0) -> Size {
 }
 
 // One step of the recurrence: from 1/B(n-1) and 1/A to 1/B(n).
-inline fn add_circuit(inverse: F64, n: F64, per_erlang: F64) -> F64 {
+pub inline fn add_circuit(inverse: F64, n: F64, per_erlang: F64) -> F64 {
   (n * per_erlang).mul_add(inverse, 1.0)
 }
 
@@ -303,101 +290,4 @@ const decays: List<F64> = List.filled_by(decay_steps, step => {
 pub fn unblocked_load(circuits: Size, ahead: F64 = 0.0) -> F64 {
   all = ahead + F64(circuits)
   all - 38.0 * all.sqrt()
-}
-
-// A load in erlangs, and the blocking that's acceptable at it.
-pub data Demand { load: F64, target: Target }
-
-// Returns the fewest circuits that meet each demand's target, which is 0 only if it has no load.
-pub fn fewest_circuits(demands: [Demand]) -> List<Size> {
-  claim result.size == demands.size
-  claim every i, demand in demands { is_fewest(result[i], demand.load, demand.target) }
-
-  // A block of lanes runs until its slowest demand is met, so like loads go together.
-  var order = List.filled_by(demands.size, i => i)
-  order.sort_by(i => demands[i].load)
-
-  var circuits = List<Size>.filled(demands.size, 0), start: Size = 0
-  while start < order.size {
-    invariant every at in 0..start { is_answered(demands, circuits, order[at]) }
-
-    end = min(start + search_lanes, order.size)
-    counts = count_circuits(demands, order[start..end])
-    for done in start..end {
-      invariant every at in 0..done { is_answered(demands, circuits, order[at]) }
-
-      circuits[order[done]] = counts[done - start]
-    }
-
-    start = end
-  }
-
-  circuits
-}
-
-// Adds circuits to every lane until all have met their targets, and counts those that each needed.
-simd fn count_circuits(demands: [Demand], chosen: [Int]) -> [Int; search_lanes] {
-  require chosen.size <= search_lanes
-
-  claim every k, i in chosen {
-    0 <= i < demands.size and is_fewest(result[k], demands[i].load, demands[i].target)
-  }
-
-  // A lane that has no load needs nothing, so it has met its goal from the start.
-  var per_erlang = [0.0; search_lanes], goal = [0.0; search_lanes]
-  for k, i in chosen {
-    invariant every j in 0..k {
-      0 <= chosen[j] < demands.size and is_set_up(demands[chosen[j]], per_erlang[j], goal[j])
-    }
-
-    Demand { load, target } = demands[i]
-    per_erlang[k] = 1.0 / (if load > lightest_load { load } else { lightest_load })
-    goal[k] = if load > 0.0 { inverse_goal(target) } else { 0.0 }
-  }
-
-  // `unmet` is 1 in a lane until it has met its goal.
-  var inverse = [1.0; search_lanes], unmet = [1; search_lanes], count = [0; search_lanes]
-  var n: Size = 0
-  loop {
-    invariant every k, i in chosen { has_searched(demands[i], n, inverse[k], unmet[k], count[k]) }
-
-    // Steps past a lane's goal aren't counted, so one test serves several.
-    for _ in 0..steps_per_test {
-      n += 1
-      count_circuit(F64(n), per_erlang, goal, edit inverse, edit unmet, edit count)
-    }
-
-    var any_unmet: u64 = 0
-    for k in 0..search_lanes {
-      invariant if any_unmet == 0 {
-        every j in 0..k { unmet[j] == 0 }
-      }
-
-      any_unmet |= u64.wrap(unmet[k])
-    }
-
-    if any_unmet == 0 { return count }
-  }
-}
-
-// Adds circuit `n` to every lane, and counts it in those that haven't met their goals.
-inline fn count_circuit(
-  n: F64,
-  per_erlang: [F64; search_lanes],
-  goal: [F64; search_lanes],
-  edit inverse: [F64; search_lanes],
-  edit unmet: [Int; search_lanes],
-  edit count: [Int; search_lanes],
-) {
-  claim every k in 0..search_lanes {
-    unmet[k] == (if (old inverse)[k] < goal[k] { (old unmet)[k] } else { 0 })
-      and count[k] == (old count)[k] +% unmet[k]
-      and identical(inverse[k], add_circuit((old inverse)[k], n, per_erlang[k]))
-  }
-
-  for k in 0..search_lanes {
-    unmet[k] = if inverse[k] < goal[k] { unmet[k] } else { 0 }
-    count[k] +%= unmet[k]
-    inverse[k] = add_circuit(inverse[k], n, per_erlang[k])
-  }
 }

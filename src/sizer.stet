@@ -2,12 +2,13 @@
 part proofs/sizer
 
 import ./equipment
-import ./erlang { Demand, Span }
+import ./erlang { Span }
 import ./feeding { FedLink, Feeding, Route, are_busy_hours, has_overflow, is_listed }
 import ./network { Link, Network }
 import ./peaks { first_peak }
 import ./plan { SizedLink, are_loads, copy_loads_at, has_peak, is_sized, is_sized_at }
 import ./recurrence { is_blocking, is_enough }
+import ./search { Demand }
 import ./targets
 
 // How many links a thread sizes side by side.
@@ -110,7 +111,7 @@ fn Sizer.buy(self, network: Network, numbers: [Size], edit sized: [SizedLink]) {
     }
   }
 
-  needed = erlang.fewest_circuits(List.filled_by(numbers.size, at => {
+  needed = search.fewest_circuits(List.filled_by(numbers.size, at => {
     Demand { load: sized[at].load, target: network.links[numbers[at]].target }
   }))
 

@@ -1,5 +1,5 @@
 // For the proof that the search finds the fewest circuits.
-part of erlang
+part of search
 
 spec fn is_answered(demands: [Demand], circuits: [Size], i: Int) -> Bool {
   0 <= i < demands.size
