@@ -5,6 +5,7 @@ import ./erlang
 import ./network { Network }
 import ./plan { SizedLink }
 import ./recurrence { is_blocking }
+import ./shortcuts
 
 // Whether the link at `place` has these hourly loads, once these feeders have overflowed onto it.
 pub spec fn has_overflow(network: Network, place: Int, feeders: [SizedLink], loads: [F64]) -> Bool {
@@ -31,7 +32,7 @@ spec fn is_added(before: F64, after: F64, feeder: SizedLink, hour: Int) -> Bool 
   load = feeder.hourly.get(hour) else return false
   circuits = feeder.equipment.circuits
   is_quiet = any floor: F64 {
-    not (before < floor) and not (load >= erlang.quiet_load(circuits, floor))
+    not (before < floor) and not (load >= shortcuts.quiet_load(circuits, floor))
   }
 
   (is_quiet and identical(after, before)) or any share: F64 {
@@ -124,7 +125,7 @@ pub fn Feeding.add(
 ) {
   proved require @is_valid(_network), @has_route(_network, @first + @added.size, route)
   proved require feeder.hourly.size == _network.hours.size, not feeder.load.is_nan()
-  proved require are_busy_hours(hours, loads, feeder.hourly, quiet_load(feeder, route.floor))
+  proved require are_busy_hours(hours, loads, feeder.hourly, least_kept_load(feeder, route.floor))
   proved require are_blocking(shares, feeder.equipment.circuits, loads)
 
   claim @is_valid(_network), @keeps_routes(old self)
@@ -152,8 +153,8 @@ pub fn Feeding.add(
 }
 
 // The load below which a feeder's hours are skipped. Its busiest never is.
-pub fn quiet_load(feeder: SizedLink, floor: F64) -> F64 {
-  min(erlang.quiet_load(feeder.equipment.circuits, floor), feeder.load)
+pub fn least_kept_load(feeder: SizedLink, floor: F64) -> F64 {
+  min(shortcuts.quiet_load(feeder.equipment.circuits, floor), feeder.load)
 }
 
 fn add_overflow(edit onto: [F64], hours: [u32], loads: [F64], shares: [F64]) {

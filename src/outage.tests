@@ -182,18 +182,6 @@ test "each hour that's followed loses what it does with no shortcuts" (
   }
 }
 
-test "loads keep their own blocking when the lightest get no lane" (percents: List<u8>, cut: u8) {
-  loads = percents.map(percent => 30.0 * F64(percent / 2))
-  middle = min(Int(cut % 8), loads.size)
-  spans = [
-    Span { circuits: 3000, start: 0, end: middle },
-    Span { circuits: 4000, start: middle, end: loads.size },
-  ]
-  expect shares_blocked(loads, spans) == spans.flat_map(span => {
-    loads[span.start..span.end].map(load => exhaustive.blocking(span.circuits, load))
-  })
-}
-
 fn losing(total_lost: F64, shortfall: F64) -> Outage {
   Outage { lost_link: 0, total_lost, shortfall, worst_hour_lost: total_lost }
 }

@@ -1,6 +1,6 @@
 // The Erlang B recurrence for one link and one hour, which the claims compare the SIMD code with.
 // None of this is compiled.
-import ./erlang
+import ./shortcuts
 import ./targets { Target }
 
 // Whether these circuits meet the target at this load, to within one part in 10^12.
@@ -63,7 +63,7 @@ pub spec fn is_blocking(share: F64, circuits: Size, load: F64) -> Bool {
 pub spec fn is_unblocked(circuits: Size, load: F64) -> Bool {
   opaque
 
-  light = erlang.unblocked_load(circuits)
+  light = shortcuts.unblocked_load(circuits)
   light > 0.0 and load < light
 }
 
@@ -76,7 +76,7 @@ pub spec fn is_from_recurrence(share: F64, circuits: Int, load: F64) -> Bool {
     any fewer: Size {
       not (load < lighter)
         and fewer <= circuits
-        and identical(share, blocking_from(erlang.late_start(lighter, fewer), circuits, load))
+        and identical(share, blocking_from(shortcuts.late_start(lighter, fewer), circuits, load))
     }
   }
 }

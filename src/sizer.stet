@@ -200,7 +200,7 @@ fn Sizer.find_blocking(
     }
 
     spec before = self
-    (start, quiet) = (end, feeding.quiet_load(link, routes[at].floor))
+    (start, quiet) = (end, feeding.least_kept_load(link, routes[at].floor))
     end = drop_quiet_hours(edit @loads, edit @hours, at * hour_count, hour_count, start, quiet)
     prove identical(link.hourly, before.loads[at * hour_count..at * hour_count + hour_count])
 

@@ -11,6 +11,7 @@
 // of j, and U/S is that of j (j + 1) / 2. The blocking is 1/S, and the overflow's peakedness comes
 // to 2U/T - T/S. For a random load, S is just what erlang.stet follows.
 import ./erlang
+import ./shortcuts
 
 const lanes = 16
 
@@ -87,12 +88,12 @@ inline fn equivalent_group(load: Load, circuits: Size) -> Group {
   peaked = load.excess_per_erlang()                      // z - 1
   carried = peaked * (load.mean + 3.0 * (1.0 + peaked))  // A - M
   erlangs = load.mean + carried                          // A
-  if load.mean == 0.0 or erlangs < erlang.unblocked_load(circuits, carried) {
+  if load.mean == 0.0 or erlangs < shortcuts.unblocked_load(circuits, carried) {
     return Group { sums: Sums { s: F64.infinity(), t: F64.infinity(), u: F64.infinity() } }
   }
 
   idle = (carried - peaked) / (load.mean + peaked)  // N - (A - M)
-  skipped = erlang.late_start(erlangs, circuits, carried + idle)
+  skipped = shortcuts.late_start(erlangs, circuits, carried + idle)
   Group {
     sums: Sums { s: 1.0, t: 1.0 + idle, u: (1.0 + idle) * (2.0 + idle + peaked) / 2.0 },
     circuits: carried + idle + F64(skipped),

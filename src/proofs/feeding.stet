@@ -119,7 +119,7 @@ proof fn feeder_is_added(
   require has_overflow(network, link.place, earlier, link.loads),
     is_floor(link.least_traffic, link.loads)
   require feeder.hourly.size == network.hours.size, not feeder.load.is_nan()
-  require are_busy_hours(hours, loads, feeder.hourly, quiet_load(feeder, link.least_traffic))
+  require are_busy_hours(hours, loads, feeder.hourly, least_kept_load(feeder, link.least_traffic))
   require are_blocking(shares, feeder.equipment.circuits, loads)
   require has_added(link.loads, after, hours, loads, shares, hours.size)
 

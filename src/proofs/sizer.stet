@@ -80,7 +80,7 @@ spec fn is_span(span: Span, hours: [u32], loads: [F64], link: SizedLink, floor: 
       hours[span.start..span.end],
       loads[span.start..span.end],
       link.hourly,
-      feeding.quiet_load(link, floor),
+      feeding.least_kept_load(link, floor),
     )
 }
 
