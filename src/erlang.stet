@@ -21,14 +21,64 @@ const lanes = rows * row_lanes
 pub data Span { circuits: Size, start: Size, end: Size }
 
 // Finds the share that's blocked of each load in the spans. A load of 0 has none blocked.
-//
-// The spans are packed into blocks, so that no lane is idle however short they are. A load that's
-// too light to have any blocking gets no lane, since it would take its block through all of a huge
-// link's circuits.
-pub fn find_blocking(loads: [F64], take spans: List<Span>, edit shares: [F64]) {
-  claim if are_in_order(old spans) {
-    every span in old spans { is_found(span, loads, shares) }
+pub fn find_blocking(loads: [F64], spans: [Span], edit shares: [F64]) {
+  claim if are_in_order(spans) {
+    every span in spans { is_found(span, loads, shares) }
   }
+
+  rest = skip_unblocked(loads, spans, edit shares)
+  spec (packed, before) = (rest, shares)
+  pack_lanes(loads, rest, edit shares)
+  proof all_are_found(spans, packed, loads, before, shares)
+}
+
+// Gives a share of 0 to each load that's too light to have any blocking, and returns the spans that
+// are left between those. In a lane, such a load would take its block through all of a huge link's
+// circuits.
+fn skip_unblocked(loads: [F64], spans: [Span], edit shares: [F64]) -> List<Span> {
+  claim are_parts(result, spans, loads)
+  claim every span in spans {
+    are_skipped_or_kept(span.start, span.end, spans, result, loads, shares)
+  }
+
+  var rest = List<Span>()
+  rest.reserve(spans.size)
+  for done, span in spans {
+    invariant are_parts(rest, spans, loads)
+    invariant every earlier in spans[..done] {
+      are_skipped_or_kept(earlier.start, earlier.end, spans, rest, loads, shares)
+    }
+
+    light = unblocked_load(span.circuits)
+    var start = span.start
+    if light > 0.0 {
+      for at in span.start..span.end {
+        invariant span.start <= start <= at, are_parts(rest, spans, loads)
+        invariant every earlier in spans[..done] {
+          are_skipped_or_kept(earlier.start, earlier.end, spans, rest, loads, shares)
+        }
+
+        invariant are_skipped_or_kept(span.start, start, spans, rest, loads, shares)
+        invariant need_lanes(span.circuits, start, at, loads)
+
+        if loads[at] < light {
+          shares[at] = 0.0
+          if start < at { rest.push(Span { circuits: span.circuits, start, end: at }) }
+          start = at + 1
+        }
+      }
+    }
+
+    if start < span.end { rest.push(Span { ..span, start }) }
+  }
+
+  rest
+}
+
+// Follows the recurrence for each load in the spans. They're packed into blocks, so that no lane is
+// idle however short they are.
+fn pack_lanes(loads: [F64], take spans: List<Span>, edit shares: [F64]) {
+  claim are_packed(old spans, loads, old shares, shares)
 
   // A block runs until its largest span is done, so spans of like size go together.
   spec given = spans
@@ -36,14 +86,14 @@ pub fn find_blocking(loads: [F64], take spans: List<Span>, edit shares: [F64]) {
 
   var block = Block {}
   for at, span in spans {
-    if block.filled > 0 and span.circuits > 2 * block.runs[0].circuits + lanes {
-      block.flush(loads, spans, edit shares)
-    }
+    invariant are_done_or_kept(loads, spans, old shares, shares)
 
-    light = unblocked_load(span.circuits)
+    if not block.suits(span) { block.flush(loads, spans, edit shares) }
+
     var start = span.start
     while start < span.end {
       invariant block.has_loads(loads, spans), start >= span.start
+      invariant are_done_or_kept(loads, spans, old shares, shares)
       invariant every run in block.runs { run.circuits <= span.circuits }
       invariant every earlier in 0..at {
         every i in spans[earlier].start..spans[earlier].end {
@@ -54,15 +104,7 @@ pub fn find_blocking(loads: [F64], take spans: List<Span>, edit shares: [F64]) {
       // No load is passed over when a span is cut between blocks.
       invariant every i in span.start..start { is_under_way(block.runs, loads, spans, shares, i) }
 
-      end = find_lighter(loads, start, min(span.end, start + lanes - block.filled), light)
-      if end == start {
-        spec before = shares
-        shares[start] = 0.0
-        proof light_load_is_done(loads, spans, at, start, before, shares)
-        start += 1
-        continue
-      }
-
+      end = min(span.end, start + lanes - block.filled)
       block.add(Span { circuits: span.circuits, start, end }, loads)
       if block.filled == lanes { block.flush(loads, spans, edit shares) }
       start = end
@@ -70,27 +112,7 @@ pub fn find_blocking(loads: [F64], take spans: List<Span>, edit shares: [F64]) {
   }
 
   if not block.runs.is_empty() { block.flush(loads, spans, edit shares) }
-  proof all_are_found(given, spans, loads, shares)
-}
-
-// Returns the position of the first load from `start` on that's below `light`, or else `end`.
-inline fn find_lighter(loads: [F64], start: Size, end: Size, light: F64) -> Size {
-  claim if start <= end { start <= result <= end }
-  claim if result < end {
-    light > 0.0 and result < loads.size and loads[result] < light
-  }
-
-  claim if light > 0.0 {
-    every at in start..result { at < loads.size and not (loads[at] < light) }
-  }
-
-  if light > 0.0 {
-    for at in start..end {
-      if loads[at] < light { return at }
-    }
-  }
-
-  end
+  proof order_is_ignored(given, spans, loads, old shares, shares)
 }
 
 pub spec fn are_in_order(spans: [Span]) -> Bool {
@@ -114,6 +136,14 @@ fn Run.end_lane(self) -> Int { @lane + @end - @start }
 // The first `filled` values are those of the runs, end to end, with the fewest circuits first.
 type Block { values: [F64; lanes] = [0.0; lanes], filled: Size = 0, runs: List<Run> = [] }
 
+// Whether a span should join the block, and not wait for the next. A block starts as early as its
+// smallest span has to, so a far larger one would lose its late start and take a step for nearly
+// every circuit. Twice the circuits is near enough, with `lanes` more so that tiny links, which
+// take few steps anyway, don't each get a block that's mostly empty.
+inline fn Block.suits(self, span: Span) -> Bool {
+  @filled == 0 or span.circuits <= 2 * @runs[0].circuits + lanes
+}
+
 inline fn Block.add(edit self, span: Span, loads: [F64]) {
   run = Run { circuits: span.circuits, start: span.start, end: span.end, lane: @filled }
   @values[run.lane..run.end_lane()].copy_from(loads[run.start..run.end])
@@ -129,6 +159,8 @@ fn Block.flush(edit self, _loads: [F64], _spans: [Span], edit shares: [F64]) {
   claim every i in 0.._loads.size {
     if is_under_way(old @runs, _loads, _spans, old shares, i) { is_done(_loads, _spans, shares, i) }
   }
+
+  claim are_done_or_kept(_loads, _spans, old shares, shares)
 
   first = @values[0]
   @values[@filled..].fill(first)

@@ -12,12 +12,25 @@ spec fn is_answer(spans: [Span], i: Int, load: F64, share: F64) -> Bool {
   opaque
 
   any span in spans {
-    span.start <= i < span.end and is_blocking(share, span.circuits, load)
+    span.start <= i < span.end and is_from_recurrence(share, span.circuits, load)
   }
 }
 
 spec fn is_done(loads: [F64], spans: [Span], shares: [F64], i: Int) -> Bool {
   0 <= i < loads.size and i < shares.size and is_answer(spans, i, loads[i], shares[i])
+}
+
+// A share has only changed if its load is done.
+spec fn are_done_or_kept(loads: [F64], spans: [Span], before: [F64], after: [F64]) -> Bool {
+  after.size == before.size and every i, share in after {
+    is_done(loads, spans, after, i) or identical(share, before[i])
+  }
+}
+
+spec fn are_packed(spans: [Span], loads: [F64], before: [F64], after: [F64]) -> Bool {
+  are_done_or_kept(loads, spans, before, after) and every span in spans {
+    every i in span.start..span.end { is_done(loads, spans, after, i) }
+  }
 }
 
 // The load at `i` is done, or waiting in a block.
@@ -42,9 +55,7 @@ spec fn Block.has_loads(self, loads: [F64], spans: [Span]) -> Bool {
 
 spec fn has_run(values: [F64; lanes], run: Run, loads: [F64], spans: [Span]) -> Bool {
   run.end_lane() <= lanes and run.end <= loads.size and every i in run.start..run.end {
-    identical(values[run.lane + i - run.start], loads[i])
-      and is_offered(spans, i, run.circuits)
-      and not is_unblocked(run.circuits, loads[i])
+    identical(values[run.lane + i - run.start], loads[i]) and is_offered(spans, i, run.circuits)
   }
 }
 
@@ -76,34 +87,60 @@ spec fn have_reached(
   }
 }
 
-proof fn light_load_is_done(
+proof fn order_is_ignored(
+  given: [Span],
+  sorted: [Span],
   loads: [F64],
-  spans: [Span],
-  at: Size,
-  light: Size,
   before: [F64],
   after: [F64],
 ) {
-  require at < spans.size, spans[at].start <= light < spans[at].end
-  require light < loads.size, is_unblocked(spans[at].circuits, loads[light])
-  require light < before.size, after.size == before.size
-  require every i, share in after {
-    identical(share, if i == light { 0.0 } else { before[i] })
-  }
+  require is_permutation(sorted, given), are_packed(sorted, loads, before, after)
 
-  claim is_done(loads, spans, after, light)
-  claim every i in 0..loads.size {
-    if is_done(loads, spans, before, i) { is_done(loads, spans, after, i) }
+  claim are_packed(given, loads, before, after)
+}
+
+spec fn need_lanes(circuits: Size, start: Int, end: Int, loads: [F64]) -> Bool {
+  every i, load in loads {
+    if start <= i < end { not is_unblocked(circuits, load) }
   }
 }
 
-proof fn all_are_found(given: [Span], sorted: [Span], loads: [F64], shares: [F64]) {
-  require is_permutation(sorted, given)
-  require every span in sorted {
-    every i in span.start..span.end { is_done(loads, sorted, shares, i) }
+// Each of `rest` is a stretch of some span that has no load to skip.
+spec fn are_parts(rest: [Span], spans: [Span], loads: [F64]) -> Bool {
+  every part in rest {
+    need_lanes(part.circuits, part.start, part.end, loads) and any span in spans {
+      span.circuits == part.circuits and span.start <= part.start and part.end <= span.end
+    }
+  }
+}
+
+spec fn is_skipped(spans: [Span], loads: [F64], shares: [F64], i: Int) -> Bool {
+  0 <= i < min(loads.size, shares.size) and identical(shares[i], 0.0) and any span in spans {
+    span.start <= i < span.end and is_unblocked(span.circuits, loads[i])
+  }
+}
+
+// Each load from `start` up to `end` has been given a share of 0, or else is in `rest`.
+spec fn are_skipped_or_kept(
+  start: Int,
+  end: Int,
+  spans: [Span],
+  rest: [Span],
+  loads: [F64],
+  shares: [F64],
+) -> Bool {
+  every i in start..end {
+    is_skipped(spans, loads, shares, i) or any part in rest { part.start <= i < part.end }
+  }
+}
+
+proof fn all_are_found(spans: [Span], rest: [Span], loads: [F64], before: [F64], after: [F64]) {
+  require are_parts(rest, spans, loads), are_packed(rest, loads, before, after)
+  require every span in spans {
+    are_skipped_or_kept(span.start, span.end, spans, rest, loads, before)
   }
 
-  claim if are_in_order(given) {
-    every span in given { is_found(span, loads, shares) }
+  claim if are_in_order(spans) {
+    every span in spans { is_found(span, loads, after) }
   }
 }
