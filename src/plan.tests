@@ -1,7 +1,7 @@
+import ./erlang
 import ./exhaustive
 import ./plain
 import ./samples
-import ./erlang
 
 // A plan in the network's order, with every link's hourly loads.
 data Listed { links: List<SizedLink>, loads: List<List<F64>>, cost: Money }
@@ -38,6 +38,11 @@ test "a link that's never offered a call gets no circuits" {
 
 test "a link that's offered any overflow, however little, gets a module" {
   expect circuits(["a,b,480,1,,0.001,0", "b,c,30,1,,0,0", "c,,24,1,,0,0"]) == [480, 30, 24]
+}
+
+test "a large link's rare overflow isn't skipped as too light to count" {
+  // Its own 5 erlangs would give the final link 11 circuits.
+  expect circuits(["direct,final,24,900,0.01,300,0", "final,,1,50,0.01,5,0"]) == [336, 12]
 }
 
 test "a total that's too large for money is refused" {

@@ -59,11 +59,13 @@ pub spec fn is_blocking(share: F64, circuits: Size, load: F64) -> Bool {
   is_from_recurrence(share, circuits, load)
 }
 
-// That the recurrence gives 0 for such a load is only tested.
+// Whether the load is so far below the circuits that 1/B is too large for a float. The bound is
+// written out here, and not taken from shortcuts.stet, so that a slip there fails a proof. That the
+// recurrence gives 0 below it is only tested, since the prover can't follow a float past 10^60.
 pub spec fn is_unblocked(circuits: Size, load: F64) -> Bool {
   opaque
 
-  light = shortcuts.unblocked_load(circuits)
+  light = F64(circuits) - 38.0 * F64(circuits).sqrt()
   light > 0.0 and load < light
 }
 
