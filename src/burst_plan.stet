@@ -173,40 +173,42 @@ pub fn dimension(network: Network, plan: Plan) -> BurstPlan {
     // The later tiers are finished, so this one's loads have settled.
     invariant is_planned_from(network, plan, links, starts[tier])
 
-    start = starts[tier]
-
-    // The prover can't follow a pass that fails, so a link that costs too much is none.
-    sized = parallel.filled_by(starts[tier + 1] - start, at => {
-      some(size_link(network, plan, links, start + at)) catch TooCostly(_) { none }
-    })
-
-    spec (before, found) = (links, sized)
-    prove every at, made in found {
-      if made is some(link) { is_planned(network, plan, before, start + at, link) }
-    }
-
-    for at, link in take sized {
-      invariant links.size == before.size
-      invariant every place in starts[tier + 1]..links.size {
-        identical(links[place], before[place])
-      }
-
-      invariant every place in start..start + at {
-        is_planned(network, plan, before, place, links[place])
-      }
-
-      links[start + at] = take link else fail TooCostly {}
-    }
-
+    spec before = links
+    size_tier(network, plan, tier, edit links)
     proof tier_is_planned(network, plan, tier, before, links)
   }
 
-  var cost: Money = 0
-  for link in links {
-    cost = cost.checked_add(link.equipment.cost) else fail TooCostly {}
+  cost = equipment.total_cost(links, link => link.equipment.cost)
+  BurstPlan { links, cost }
+}
+
+// Sizes a tier on all cores, once the later ones are finished.
+fn size_tier(network: Network, plan: Plan, tier: Size, edit links: [BurstLink]) {
+  require tier + 1 < network.tiers.starts.size
+  proved require is_planned_from(network, plan, links, network.tiers.starts[tier + 1])
+
+  spec bounds = network.tiers.starts
+  claim if succeeds {
+    is_range_done(network, plan, old links, links, bounds[tier], bounds[tier + 1])
   }
 
-  BurstPlan { links, cost }
+  (start, end) = (network.tiers.starts[tier], network.tiers.starts[tier + 1])
+
+  // The prover can't follow a pass that fails, so a link that costs too much is none.
+  sized = parallel.filled_by(end - start, at => {
+    some(size_link(network, plan, links, start + at)) catch TooCostly(_) { none }
+  })
+
+  spec found = sized
+  prove every at, made in found {
+    if made is some(link) { is_planned(network, plan, old links, start + at, link) }
+  }
+
+  for at, link in take sized {
+    invariant is_range_done(network, plan, old links, links, start, start + at)
+
+    links[start + at] = take link else fail TooCostly {}
+  }
 }
 
 // Sizes the link at `place`, whose feeders are among `links` already.

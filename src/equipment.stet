@@ -29,3 +29,15 @@ pub fn buy(needed: Size, module_size: ModuleSize, price: Price) -> Equipment {
   cost = Money.units(price.units.checked_mul(modules) else fail TooCostly {})
   Equipment { module_size, modules, circuits: modules * module_size, cost }
 }
+
+pub fn total_cost<T>(links: [T], cost_of: pure fn(T) -> Price) -> Money {
+  claim if succeeds { result.units == links.sum(link => cost_of(link).units) }
+  claim fails == (links.sum(link => cost_of(link).units) > Int.max_value())
+
+  var cost: Money = 0
+  for link in links {
+    cost = cost.checked_add(cost_of(link)) else fail TooCostly {}
+  }
+
+  cost
+}

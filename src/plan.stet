@@ -136,7 +136,7 @@ pub fn dimension(network: Network) -> Plan {
     proof tier_is_planned(network, tier, links_before, links, loads_before, settled_loads, saved)
   }
 
-  cost = total_cost(links)
+  cost = equipment.total_cost(links, link => link.equipment.cost)
   Plan { links, settled_loads, cost }
 }
 
@@ -144,18 +144,6 @@ fn save_loads(take fed: List<FedLink>, edit settled_loads: [List<F64>]) {
   claim are_saved(old fed, old settled_loads, settled_loads)
 
   for link in take fed { settled_loads[link.place] = take link.loads }
-}
-
-fn total_cost(links: [SizedLink]) -> Money {
-  claim if succeeds { result.units == links.sum(link => link.equipment.cost.units) }
-  claim fails == (links.sum(link => link.equipment.cost.units) > Int.max_value())
-
-  var cost: Money = 0
-  for link in links {
-    cost = cost.checked_add(link.equipment.cost) else fail TooCostly {}
-  }
-
-  cost
 }
 
 // Sizes a tier on all cores. Returns the links that each of its parts overflows onto.

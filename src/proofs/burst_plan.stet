@@ -49,6 +49,22 @@ spec fn is_planned_from(network: Network, plan: Plan, links: [BurstLink], start:
     and every place in start..links.size { is_planned(network, plan, links, place, links[place]) }
 }
 
+// The places from `start` up to `end` are planned from the links as they were before, and the later
+// places haven't changed.
+spec fn is_range_done(
+  network: Network,
+  plan: Plan,
+  before: [BurstLink],
+  links: [BurstLink],
+  start: Size,
+  end: Size,
+) -> Bool {
+  links.size == before.size
+    and end <= links.size
+    and (every place in start..end { is_planned(network, plan, before, place, links[place]) })
+    and every place in end..links.size { identical(links[place], before[place]) }
+}
+
 proof fn feeders_are_found(network: Network, place: Size) {
   spec (start, end) = (network.tiers.first_feeder(place), network.tiers.first_feeder(place + 1))
   claim if not network.tiers.onto.has(place) { start == end }
@@ -66,9 +82,8 @@ proof fn tier_is_planned(
   spec start = network.tiers.starts[tier]
   spec end = network.tiers.starts[tier + 1]
 
-  require is_planned_from(network, plan, before, end), links.size == before.size
-  require every place in end..links.size { identical(links[place], before[place]) }
-  require every place in start..end { is_planned(network, plan, before, place, links[place]) }
+  require is_planned_from(network, plan, before, end)
+  require is_range_done(network, plan, before, links, start, end)
 
   claim is_planned_from(network, plan, links, start)
 
