@@ -4,11 +4,10 @@ import io
 import system
 import ./equipment { TooCostly }
 import ./input { Invalid }
-import ./network { Network }
-import ./pieces
 import ./report { Report }
 import ./sheet
 import ./sizes { Sizes }
+import ./source { read_network }
 import ./targets { Target }
 
 // Sizes telephone links for a blocking target, allowing for overflow between them.
@@ -35,28 +34,6 @@ table Exit    | code: u8 {
 
 // For so few, starting threads takes longer than the work.
 const few_links = 32
-
-fn read_network(path: Path?, default_target: Target) -> Network {
-  opened = if path is some(name) { io.open(name) } else { io.open_stdin() }
-  file = take opened else return parse_bytes(io.stdin().read_all(), default_target)
-  if file.stat().kind is not :file { return parse_bytes(file.reader().read_all(), default_target) }
-
-  // A read that fails is tried again below, and reported there.
-  in_pieces = pieces.parse(file.size(), pieces.usual_size, default_target, (start, end) => {
-    file.read_exact(start, end - start) catch _ { none }
-  })
-
-  take in_pieces else input.parse(input.decode(file.reader().read_all()), default_target)
-}
-
-fn parse_bytes(bytes: [u8], default_target: Target) -> Network {
-  pieces.parse(
-    bytes.size,
-    pieces.usual_size,
-    default_target,
-    (start, end) => copy bytes[start..end],
-  ) else input.parse(input.decode(bytes), default_target)
-}
 
 fn print(written: Report) -> u8 {
   _ = cores.fold(
