@@ -6,7 +6,11 @@ import ./network { Link, ModuleSize, Money, Network, Price, max_erlangs, max_mod
 import ./targets { Share, Target }
 import ./traffic { Location, Traffic, from_hundredths }
 
-const link_columns: List<Text> = ["link", "overflow", "module", "price", "target"]
+// The columns that come before the hours, in order.
+type Column = link | overflow | module | price | target
+
+const link_columns: List<Text> = Column.all.map(column => copy column.name)
+const first_hour = 5  // This sizes an array, so it has to be written as a number.
 
 // What a spreadsheet calls a column of each row's sum, which would be sized as the busiest hour.
 const total_names: List<Text> = ["total", "grand total", "sum"]
@@ -111,38 +115,48 @@ fn Rows.add_usual(
     has_row(@traffic, @links[old @links.size].traffic, text, start)
   }
 
-  var ends = [0; 5], size = 0
-  for column in 0..5 {
+  // Where each cell starts in the row, up to the first hour's.
+  var starts = [0; first_hour + 1], size = 0
+  for column in 0..first_hour {
     invariant start + size == cell_start(text, start, column)
 
     end = size + text[start + size..].find_in_or_end(csv_marks)
     if text.get(start + end) != ',' { return false }
-    (ends[column], size) = (end, end + 1)
+    size = end + 1
+    starts[column + 1] = size
   }
 
-  cells = text[start..start + size].utf8() else return false
-  name = cells[..ends[0]].trim()
-  module_size = parse_module_size(cells[ends[1] + 1..ends[2]]) else return false
-  price = parse_price(cells[ends[2] + 1..ends[3]].trim()) else return false
-  target = parse_target(cells[ends[3] + 1..ends[4]].trim(), layout.default_target) else return false
+  cells = LinkCells { text: text[start..start + size].utf8() else return false, starts }
+  name = cells.get(:link)
+  module_size = parse_module_size(cells.get(:module)) else return false
+  price = parse_price(cells.get(:price)) else return false
+  target = parse_target(cells.get(:target), layout.default_target) else return false
   if name.is_empty() or not scanner.scan(text, start + size) { return false }
 
   location = @traffic.add_hundredths(scanner.cells())
   prove every hour in 0..@traffic.hour_count + 1 {
-    cell_start(text, start, 5 + hour) == cell_start(text, start + size, hour)
+    cell_start(text, start, first_hour + hour) == cell_start(text, start + size, hour)
   }
 
   link = Link { overflow: none, module_size, price, target, traffic: location }
-  @push(link, name, cells[ends[0] + 1..ends[1]].trim(), line)
+  @push(link, name, cells.get(:overflow), line)
   true
 }
 
-// Whether the hours that are kept at `at` are the cells after the first five of the row at `start`.
+// The start of a row that has no quotes, with a comma after each of its cells.
+data LinkCells { text: Str, starts: [Int; first_hour + 1] }
+
+// Spaces around a cell's text are ignored.
+inline fn LinkCells.get(self, column: Column) -> Str {
+  @text[@starts[Int(column)]..@starts[Int(column) + 1] - 1].trim()
+}
+
+// Whether the hours that are kept at `at` are those in the cells of the row at `start`.
 spec fn has_row(kept: Traffic, at: Location, text: [u8], start: Int) -> Bool {
   kept.has(at)
-    and cell_start(text, start, 5 + kept.hour_count) == text.size + 1
+    and cell_start(text, start, first_hour + kept.hour_count) == text.size + 1
     and every hour in 0..kept.hour_count {
-      plain_value(text, cell_start(text, start, 5 + hour)) is some(count)
+      plain_value(text, cell_start(text, start, first_hour + hour)) is some(count)
         and 0 <= count <= u32.max_value()
         and identical(kept.erlangs(at, hour), from_hundredths(u32(count), at))
     }
@@ -184,7 +198,7 @@ pub fn Rows.append(edit self, take later: Rows) {
 // Returns the names of the hours.
 fn parse_header(cells: [Text], line: Size) -> List<Text> {
   names = cells.map(cell => copy cell.trim())
-  if names.size <= link_columns.size or names[..link_columns.size] != link_columns {
+  if names.size <= first_hour or names[..first_hour] != link_columns {
     fail Invalid {
       line,
       message: "the header has to be {link_columns.join(",")} and then a name for each hour",
@@ -192,7 +206,7 @@ fn parse_header(cells: [Text], line: Size) -> List<Text> {
   }
 
   var hours = Set<Text>()
-  for hour in names[link_columns.size..] {
+  for hour in names[first_hour..] {
     if hour.is_empty() { fail Invalid { line, message: "an hour has no name" } }
     if total_names.any(name => hour.equals_no_case_ascii(name)) {
       fail Invalid {
@@ -213,35 +227,35 @@ fn parse_header(cells: [Text], line: Size) -> List<Text> {
 }
 
 fn Rows.add(edit self, cells: [Text], line: Size, layout: Layout) {
-  expected = link_columns.size + layout.hours.size
+  expected = first_hour + layout.hours.size
   if cells.size != expected {
     fail Invalid { line, message: "expected {expected} cells, but found {cells.size}" }
   }
 
-  name = cells[0].trim()
+  name = cell_in(cells, :link)
   if name.is_empty() { fail Invalid { line, message: "the link has no name" } }
 
-  module_size = parse_module_size(cells[2].trim()) else fail bad_cell(
+  module_size = parse_module_size(cell_in(cells, :module)) else fail bad_cell(
     line,
     "module",
-    cells[2],
+    cell_in(cells, :module),
     "a number of circuits from 1 to {max_module_size.with_commas()}",
   )
-  price = parse_price(cells[3].trim()) else fail bad_cell(
+  price = parse_price(cell_in(cells, :price)) else fail bad_cell(
     line,
     "price",
-    cells[3],
+    cell_in(cells, :price),
     "an amount of 0 or more, with up to 2 decimal places",
   )
-  target = parse_target(cells[4].trim(), layout.default_target) else fail bad_cell(
+  target = parse_target(cell_in(cells, :target), layout.default_target) else fail bad_cell(
     line,
     "target",
-    cells[4],
+    cell_in(cells, :target),
     "a share above 0 and below 1, with up to 9 decimal places",
   )
 
   var erlangs = List<F64>()
-  for hour, cell in cells[link_columns.size..] {
+  for hour, cell in cells[first_hour..] {
     erlangs.push(
       parse_erlangs(cell.trim()) else fail bad_cell(
         line,
@@ -253,8 +267,10 @@ fn Rows.add(edit self, cells: [Text], line: Size, layout: Layout) {
   }
 
   link = Link { overflow: none, module_size, price, target, traffic: @traffic.add(erlangs) }
-  @push(link, name, cells[1].trim(), line)
+  @push(link, name, cell_in(cells, :overflow), line)
 }
+
+fn cell_in(cells: [Text], column: Column) -> Str { cells[Int(column)].trim() }
 
 fn Rows.push(edit self, link: Link, name: Str, overflow_name: Str, line: Size) {
   @links.push(link)

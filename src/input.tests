@@ -64,19 +64,24 @@ test "a byte-order mark, CR LF, blank lines and spaces around cells change nothi
 }
 
 expect parse(header + "a,,1,1,,-0,0", 0.01).traffic(0)[0].bits() == 0
+expect first_hour == Column.all.size
 
 // Its claims would still hold if it turned down every row.
-test "the fast reader takes a usual row itself" {
+test "the fast reader takes a usual row itself, even with spaces around the link's cells" {
+  cells = each("north,,24,99.50,0.1", " north , , 24 , 99.50 , 0.1 ")
   layout = Layout { hours: ["am", "pm"], default_target: 0.01 }
   var rows = Rows.after_header(layout), scanner = Scanner.new(2)
-  expect rows.add_usual(
-    header + "north,,24,99.50,0.1,38.5,1046.25",
-    header.size,
-    2,
-    layout,
-    edit scanner,
-  )
-  expect rows.connect(layout.hours).traffic(0) == [38.5, 1046.25]
+  expect rows.add_usual("{header}{cells},38.5,1046.25", header.size, 2, layout, edit scanner)
+  expect listed(rows.connect(layout.hours)) == [
+    Listed {
+      name: "north",
+      overflow: none,
+      module_size: 24,
+      price: 99.5,
+      target: 0.1,
+      traffic: [38.5, 1046.25],
+    },
+  ]
 }
 
 expect decode(['a', '\n', 0xe9, '\n']) fails Invalid { line: 2, message: "the text isn't UTF-8" }
