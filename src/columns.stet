@@ -9,8 +9,6 @@ const powers_of_ten: List<Int> = List.filled_by(19, n => 10.pow(n))
 // Takes a row's cells in order. The last has to be aligned right.
 pub trait Cells {
   // Adds a cell that's aligned left. `is_plain` says that it's known to be printable ASCII.
-  // allow(slow-guard): The check only loops over a text that has more bytes than its column is
-  // wide. Such a text isn't ASCII, so writing it goes through all of it anyway.
   left(edit self, text: Str, is_plain: Bool)
     require @has_room_for(text)
 

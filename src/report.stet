@@ -204,7 +204,7 @@ fn Report.add_headings<C: Cells>(self, of: Table, edit cells: C) {
       cells.right()
       cells.prepend(text)
     } else {
-      cells.left(heading, true)
+      add_text(heading, true, edit cells)
     }
   }
 
@@ -223,8 +223,8 @@ fn Report.add_size<C: Cells>(self, number: Size, edit cells: C) {
   add_decimal(bought.circuits, 0, edit cells)
   if has_burst_columns { add_signed(row.extra_circuits, edit cells) }
   add_decimal(bought.cost.units, 2, edit cells)
-  cells.left(@network.hours[row.busiest_hour], @has_plain_hours)
-  if has_burst_columns { cells.left(@network.hours[row.worst_hour], @has_plain_hours) }
+  @add_hour(row.busiest_hour, edit cells)
+  if has_burst_columns { @add_hour(row.worst_hour, edit cells) }
   add_figure(row.load.mean, row.is_approximate, edit cells)
   if has_burst_columns {
     add_figure(row.load.peakedness(), row.is_approximate, edit cells)
@@ -242,10 +242,7 @@ fn Report.add_loss<C: Cells>(self, place: Size, edit cells: C) {
 
   @add_name(outage.lost_link, edit cells)
   add_figure(outage.total_lost, is_approximate, edit cells)
-  cells.left(
-    if outage.total_lost > 0.0 { @network.hours[outage.worst_hour] } else { "-" },
-    @has_plain_hours,
-  )
+  @add_hour(if outage.total_lost > 0.0 { Size(outage.worst_hour) } else { none }, edit cells)
   add_figure(outage.worst_hour_lost, is_approximate, edit cells)
   add_decimal(outage.links_over_target, 0, edit cells)
   @add_name(outage.worst_hit.map(link => Size(link)), edit cells)
@@ -260,7 +257,19 @@ fn Report.add_loss<C: Cells>(self, place: Size, edit cells: C) {
 }
 
 inline fn Report.add_name<C: Cells>(self, link: Size?, edit cells: C) {
-  cells.left(if link is some(number) { @network.names.get(number) } else { "-" }, @has_plain_names)
+  name = if link is some(number) { @network.names.get(number) } else { "-" }
+  add_text(name, @has_plain_names, edit cells)
+}
+
+inline fn Report.add_hour<C: Cells>(self, hour: Size?, edit cells: C) {
+  name: Str = if hour is some(at) { @network.hours[at] } else { "-" }
+  add_text(name, @has_plain_hours, edit cells)
+}
+
+inline fn add_text<C: Cells>(text: Str, is_plain: Bool, edit cells: C) {
+  // The check that it fits only loops over a text that has more bytes than its column is wide.
+  // allow(slow-guard): Such a text isn't ASCII, so writing it goes through all of it anyway.
+  cells.left(text, is_plain)
 }
 
 inline fn Report.add_blocking<C: Cells>(self, share: F64, is_approximate: Bool, edit cells: C) {
