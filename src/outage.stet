@@ -219,7 +219,8 @@ fn move_on(
 }
 
 // Offers each wave to its link, and leaves the part of each surge that the link can't carry.
-fn pass_links(
+// It takes a few percent fewer instructions inside `follow`, but the compiler may not put it there.
+inline fn pass_links(
   network: Network,
   plan: Plan,
   waves: [Wave],
