@@ -27,7 +27,7 @@ test "a table is the same as the library's" (rows: List<(Text, u64)>) {
   expect_library_table(rows.map(((name, units)) => (copy name, Int(units >> 1))))
 }
 
-test "so it is with wide, invisible and unsafe characters" {
+test "a table is the library's with wide, invisible and unsafe characters" {
   name = each(
     "東京",
     "e\u{301}",
@@ -40,7 +40,7 @@ test "so it is with wide, invisible and unsafe characters" {
   expect_library_table([(name, 0), (each("", "abcdefghij"), Int.max_value())])
 }
 
-test "and on each side of a power of ten" {
+test "a table is the library's on each side of a power of ten" {
   for power in powers_of_ten { expect_library_table([("a", power - 1)]) }
   for power in powers_of_ten { expect_library_table([("a", power)]) }
 }

@@ -38,12 +38,12 @@ test "pieces of any size give what the whole text does" {
   for piece_size in 1..text.size { expect in_pieces(text, piece_size) == whole(text) }
 }
 
-test "so do lines that are longer than a piece and its overrun" {
+test "lines that are longer than a piece and its overrun give what the whole text does" {
   text = samples.national_csv(1, 1000, 900.0)
   expect in_pieces(text, each(1000, 50_000)) == whole(text)
 }
 
-test "it gives up on a text whose lines aren't all valid rows" {
+test "reading in pieces gives up on a text whose lines aren't all valid rows" {
   rows = each("", "\n", "\"a\nb\",,1,1,,1,1", "a,,1,1,,1", "a,,1,1,,1,1\r", "\u{feff}a,,1,1,,1,1")
   expect in_pieces(header + rows, 8) is none
   expect in_pieces(rows, 8) is none

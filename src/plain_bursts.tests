@@ -1,5 +1,5 @@
-// The plain version of --bursts. It's written from the ticket's words, a link and an hour at a
-// time, and calls none of the program's calculations. Its variance loses digits on a heavy load.
+// The plain version of --bursts. It's written from the formulas in NOTES.md, a link and an hour at
+// a time, and calls none of the program's calculations. Its variance loses digits on a heavy load.
 import ./network { Network }
 
 pub data Traffic { mean: F64, variance: F64 }

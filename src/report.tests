@@ -51,7 +51,7 @@ test "the summary's differences for bursts have a sign each, and commas" {
 
 type Erlangs = Decimal(2)
 
-test "it and its traffic are those that adding up in decimal gives" (seed: u64, pairs: u8) {
+test "the network's busiest hour and its traffic are exact in decimal" (seed: u64, pairs: u8) {
   var rng = random.new(seed), rows = List<Text>(), total: Erlangs = 0
   most = 10.pow(1 + rng.below(11))
 
@@ -100,11 +100,11 @@ test "a week of heavy traffic gets the report that has no shortcuts" {
   expect_exhaustive_report(samples.national(1, 168, 3000.0))
 }
 
-test "so does a network whose tables take several pieces" {
+test "a network whose tables take several pieces gets the report that has no shortcuts" {
   expect_exhaustive_report(samples.generated(4, rows_per_piece + 5, 3))
 }
 
-test "and one with names that aren't plain" {
+test "a network whose names aren't plain gets the report that has no shortcuts" {
   expect_exhaustive_report(samples.of_rows([
     "東京,\"a\nb\",1,5,0.5,9,0", "\"a\nb\",,1,5,0.123456,0.5,0",
   ]))

@@ -58,7 +58,7 @@ test "the hours left out lose no more than the bound, and none is a link's worst
   _ = expect_safe_picks(samples.national(seed, 20, 2.0 * F64(size)), precision)
 }
 
-test "the same holds on links of up to a billion erlangs" (seed: u64, precision: Precision) {
+test "the picks are safe on links of up to a billion erlangs" (seed: u64, precision: Precision) {
   network = samples.heavy(seed)
   usual = exhaustive.dimension(network)
   _ = expect_safe_picks_in(network, usual.as_plan(network), usual, precision)

@@ -54,7 +54,7 @@ test "the rows have the report's figures and marks, and add up to its totals" (
   expect_report_figures(samples.generated(seed, 1 + links % 14, 1 + hours % 6), has_bursts)
 }
 
-test "so they do at the greatest cost that's accepted" {
+test "the rows agree with the report at the greatest cost that's accepted" {
   network = samples.of_rows(["a,b,1000,92233720368547758.06,,1,0", "b,,1,0.01,,0,0"])
   expect_report_figures(network, each(false, true))
 }
@@ -110,11 +110,11 @@ test "any name reads back intact" (name: Text, has_bursts: Bool) {
   if not name.trim().is_empty() { expect_name_intact(name.trim(), has_bursts) }
 }
 
-test "so does a link's name that an hour can't have" {
+test "a link's name that an hour can't have reads back intact" {
   expect_name_intact(each("total", "Grand Total", "SUM"), true)
 }
 
-test "so does one with any two awkward characters" {
+test "a name with any two awkward characters reads back intact" {
   awkward = [",", "\"", "\n", "\r", "\u{feff}", "\u{0}", "=", "\\", " "]
   for first in awkward {
     for second in awkward {
