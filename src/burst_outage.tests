@@ -1,4 +1,5 @@
-import ./plain_bursts { Traffic, agrees }
+import ./outage_checks { expect_losses, expect_overloads }
+import ./plain_bursts { agrees }
 import ./plan
 import ./samples
 
@@ -21,10 +22,6 @@ fn lost_by_all(network: Network, circuits: [Int]) -> List<F64> {
   lost
 }
 
-fn most_blocking(circuits: Int, loads: [Traffic]) -> F64 {
-  loads.map(load => plain_bursts.blocking(circuits, load)).max() else panic("there are hours")
-}
-
 // The plain version takes each link's circuits away, and works out the whole network again.
 fn expect_plain_outages(network: Network) {
   usual = plain_bursts.dimension(network)
@@ -34,24 +31,13 @@ fn expect_plain_outages(network: Network) {
     circuits[lost_link] = 0
     after = lost_by_all(network, circuits)
     lost = List.filled_by(after.size, hour => max(after[hour] - before[hour], 0.0))
-    expect outage.lost_link == lost_link and outage.total_lost.is_near(lost.sum(), 1e-9)
-    expect outage.worst_hour_lost.is_near(lost[outage.worst_hour], 1e-9)
-    expect lost.all(erlangs => erlangs <= outage.worst_hour_lost + 1e-9)
-
-    var overloads = Map<Int, F64>()
-    for i, link in network.links {
+    expect outage.lost_link == lost_link
+    expect_losses(outage, lost)
+    expect_overloads(network, outage, agrees, 1e-9, i => {
       loads = plain_bursts.loads_on(network, circuits, i)
-      if i != lost_link and not plain_bursts.meets(circuits[i], loads, F64(link.target)) {
-        overloads[i] = most_blocking(circuits[i], loads)
-      }
-    }
-
-    expect outage.links_over_target == overloads.size
-    expect (outage.worst_hit is none) == overloads.is_empty()
-    if outage.worst_hit is some(hit) {
-      expect overloads.get(hit) is some(share) and agrees(outage.worst_blocking, share)
-      expect overloads.all((_, share) => share <= outage.worst_blocking + 1e-9)
-    }
+      if plain_bursts.meets(circuits[i], loads, F64(network.links[i].target)) { return none }
+      loads.map(load => plain_bursts.blocking(circuits[i], load)).max()
+    })
   }
 }
 

@@ -1,5 +1,6 @@
 import ./exhaustive
 import ./input
+import ./outage_checks { expect_losses, expect_overloads }
 import ./plain
 import ./plan { dimension }
 import ./samples
@@ -117,25 +118,12 @@ fn expect_plain_outage(network: Network, usual: plain.Settled, outage: Outage, h
   expect outage.total_lost == math.exact_sum(hourly)
     and outage.worst_hour_lost == hourly[outage.worst_hour]
   expect 0.0 <= outage.worst_hour_lost <= outage.total_lost
-  expect outage.total_lost.is_near(lost.sum(), 1e-9)
-  expect outage.worst_hour_lost.is_near(lost[outage.worst_hour], 1e-9)
-  expect lost.all(erlangs => erlangs <= outage.worst_hour_lost + 1e-9)
-
-  var overloads = Map<Int, F64>()
-  for i, link in network.links {
-    if i != outage.lost_link
-        and loads[i].any(load => not plain.meets(circuits[i], load, F64(link.target))) {
-      overloads[i] =
-        loads[i].map(load => plain.blocking(circuits[i], load)).max() else panic("there are hours")
-    }
-  }
-
-  expect outage.links_over_target == overloads.size
-  expect (outage.worst_hit is none) == overloads.is_empty()
-  if outage.worst_hit is some(hit) {
-    expect overloads.get(hit) is some(share) and plain.agrees(outage.worst_blocking, share)
-    expect overloads.all((_, share) => share <= outage.worst_blocking + 1e-11)
-  }
+  expect_losses(outage, lost)
+  expect_overloads(network, outage, plain.agrees, 1e-11, i => {
+    target = F64(network.links[i].target)
+    if loads[i].all(load => plain.meets(circuits[i], load, target)) { return none }
+    loads[i].map(load => plain.blocking(circuits[i], load)).max()
+  })
 }
 
 fn expect_plain_outages(network: Network) {
