@@ -40,6 +40,20 @@ test "-c reads a file, and gives targets as shares with no trailing zeros" with 
   })
 }
 
+test "--csv reads a spreadsheet's untidy export" with scenarios {
+  export = "\u{feff}link, overflow, module, price, target, am , pm\r\n\r\n"
+    + " north , hub , 24 , 900 , 0.1 , 46.2 , 2e1 \r\nhub,,1,50,,1E-05,3"
+  expected = """
+    link,overflow,modules,module,circuits,cost,busiest hour,erlangs,blocking,target,note
+    north,hub,2,24,48,1800.00,am,46.20,0.086681662,0.1,
+    hub,,10,1,10,500.00,am,4.00,0.005345219,0.01,approximate: figures rest on overflow; may be far too small without --bursts
+    """
+
+  with_file("export.csv", export, () => {
+    expect run_command("--csv export.csv") == CommandResult { stdout: "{expected}\n" }
+  })
+}
+
 test "--csv quotes the names that need it" with scenarios {
   expect_output(
     "--csv",
@@ -90,6 +104,29 @@ test "--csv gains the columns of --bursts" with scenarios {
       direct,,97,1,97,0,3880.00,10:00,10:00,100.00,1.00,0.094931873,0.1,
       island,,1,12,12,0,640.00,20:00,20:00,5.50,1.00,0.006566485,0.01,
       spare,,0,24,0,0,0.00,10:00,10:00,0.00,1.00,0.000000000,0.01,no traffic
+      """,
+  )
+}
+
+test "with --bursts, a row may have fewer circuits, and a worst hour that isn't its busiest"
+    with scenarios {
+  expect_output(
+    "-b -c",
+    """
+      link,overflow,module,price,target,am,pm
+      direct,tandem,24,900,0.3,90,70
+      tandem,final,30,1250,0.1,6,10
+      final,,1,50,,10,8
+      homes,town,24,900,0.25,40,110
+      town,,1,50,,30,4
+      """,
+    """
+      link,overflow,modules,module,circuits,extra,cost,busiest hour,worst hour,erlangs,peakedness,blocking,target,note
+      direct,tandem,3,24,72,0,2700.00,am,am,90.00,1.00,0.232041434,0.3,
+      tandem,final,2,30,60,30,2500.00,am,am,26.88,2.78,0.000248443,0.1,approximate: figures rest on overflow; may still block several times its target
+      final,,18,1,18,-3,900.00,am,am,10.01,1.00,0.007216218,0.01,approximate: figures rest on overflow; may still block several times its target
+      homes,town,4,24,96,0,3600.00,pm,pm,110.00,1.00,0.165216138,0.25,
+      town,,45,1,45,3,2250.00,am,pm,22.17,3.53,0.008283689,0.01,approximate: figures rest on overflow; may still block several times its target
       """,
   )
 }

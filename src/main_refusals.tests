@@ -1,10 +1,14 @@
 // What the command does with a network or a command line that it can't use.
 import server/scenarios { CommandResult, run_command }
-import ./main { header, with_tool }
+import ./main { expect_output, header, with_tool }
 
 test "a network that's refused gets a reason and no report" with scenarios {
   (rows, reason) = each(
     ("a,b,1,1,,1\nb,a,1,1,,1", "line 2: overflow routes loop: a -> b -> a"),
+    (
+      "north,Hub,24,900,,46.2\nhub,,30,1250,,9",
+      "line 2: there's no link named 'Hub' to overflow onto",
+    ),
     ("a,,1,50000000000000000,,1", "the equipment's cost is too large to add up"),
   )
 
@@ -15,10 +19,32 @@ test "a network that's refused gets a reason and no report" with scenarios {
   })
 }
 
+test "a cost that only bursts make too large is refused only with --bursts" with scenarios {
+  links = """
+    link,overflow,module,price,target,10:00
+    direct,final,1,0,0.1,100
+    final,,1,5000000000000000,,0
+    """
+
+  expect_output("--csv", links, """
+    link,overflow,modules,module,circuits,cost,busiest hour,erlangs,blocking,target,note
+    direct,final,97,1,97,0.00,10:00,100.00,0.094931873,0.1,
+    final,,17,1,17,85000000000000000.00,10:00,9.49,0.008830112,0.01,approximate: figures rest on overflow; may be far too small without --bursts
+    """)
+
+  with_tool(() => {
+    expect run_command("--csv --bursts", input: links) == CommandResult {
+      exit_code: 1,
+      stderr: "trunks: the equipment's cost is too large to add up\n",
+    }
+  })
+}
+
 test "a column of totals is refused" with scenarios {
   (arguments, hours, erlangs, name) = each(
     ("", "09:00,10:00,Total", "38.5,46.2,84.7", "Total"),
     ("--csv", "09:00, SUM ,10:00", "38.5,1,46.2", "SUM"),
+    ("--bursts", "Grand Total,10:00", "46.2,46.2", "Grand Total"),
   )
 
   links = "link,overflow,module,price,target,{hours}\nnorth,,24,900,,{erlangs}\n"

@@ -2,14 +2,90 @@
 import server/scenarios
 import ./main { expect_output }
 
+const random_ending = """
+  ~ Overflow figures are approximate, and so are the sizes and costs that follow from them.
+    Overflow is treated as random traffic, but it comes in bursts, so expect more blocking on
+    the links that take it.
+  """
+
 const bursts_ending = """
   ~ Overflow figures are approximate, and so are the sizes and costs that follow from them.
     Bursts of overflow are allowed for by the equivalent random method.
     A link that takes overflow may still block several times its target.
   """
 
+fn expect_report(arguments: Str, network: Str, figures: Str) {
+  expect_output(arguments, network, "{figures}\n\n{random_ending}")
+}
+
 fn expect_bursts_report(arguments: Str, network: Str, figures: Str) {
   expect_output(arguments, network, "{figures}\n\n{bursts_ending}")
+}
+
+test "overflow passes through three tiers" with scenarios {
+  expect_report(
+    "--target 0.005",
+    """
+      link,overflow,module,price,target,am,pm
+      final,,30,1250.50,,21,17
+      tandem,final,12,640,0.2,4,6
+      east,tandem,24,900,0.3,20,31
+      west,tandem,24,900,0.1,22.5,9
+      """,
+    """
+      Links         4
+      Circuits      156
+      Cost          6,481.00
+      Busiest hour  am, with 67.50 erlangs
+
+      Sizes, with each link's load and blocking in its busiest hour
+      link    overflow  modules  circuits     cost  busiest hour  erlangs  blocking  target
+      final   -          2 x 30        60  2501.00  am             ~21.00   ~0.000%    0.5%
+      tandem  final      2 x 12        24  1280.00  pm             ~14.98   ~0.831%     20%
+      east    tandem     1 x 24        24   900.00  pm              31.00   28.977%     30%
+      west    tandem     2 x 24        48  1800.00  am              22.50    0.000%     10%
+
+      Losing a link: the extra traffic that's lost, and the other links that then miss their targets
+      link    erlang-hours  worst hour  erlangs  links over target  worst hit  blocking
+      final         ~38.12  am           ~21.00                  0  -                 -
+      tandem         ~0.00  pm            ~0.00                  0  -                 -
+      east           ~0.00  pm            ~0.00                  1  tandem     ~38.883%
+      west           ~0.00  am            ~0.00                  1  tandem     ~22.757%
+      """,
+  )
+}
+
+test "ties keep the input's order, and a strict target adds places" with scenarios {
+  expect_report(
+    "",
+    """
+      link,overflow,module,price,target,a,b,c
+      idle,,30,5,,0,0,0
+      second,,1,10,,1,4,4
+      first,,1,10,,4,4,1
+      strict,,1,2.5,0.0000125,3,0,3
+      """,
+    """
+      Links         4
+      Circuits      34
+      Cost          235.00
+      Busiest hour  a, with 8.00 erlangs
+
+      Sizes, with each link's load and blocking in its busiest hour
+      link    overflow  modules  circuits    cost  busiest hour  erlangs  blocking    target
+      idle    -          0 x 30         0    0.00  a                0.00  0.00000%        1%
+      second  -          10 x 1        10  100.00  b                4.00  0.53075%        1%
+      first   -          10 x 1        10  100.00  a                4.00  0.53075%        1%
+      strict  -          14 x 1        14   35.00  a                3.00  0.00027%  0.00125%
+
+      Losing a link: the extra traffic that's lost, and the other links that then miss their targets
+      link    erlang-hours  worst hour  erlangs  links over target  worst hit  blocking
+      second          8.96  b              3.98                  0  -                 -
+      first           8.96  a              3.98                  0  -                 -
+      strict          6.00  a              3.00                  0  -                 -
+      idle            0.00  -              0.00                  0  -                 -
+      """,
+  )
 }
 
 test "--bursts enlarges a link that takes overflow" with scenarios {
