@@ -2,9 +2,9 @@
 # Runs the built program with --bursts on links of up to a billion erlangs. Checks each size and
 # outage against the method's own formulas, in 60 digits, since in floats they lose the variance.
 import functools
-import os
-import subprocess
 from decimal import Decimal, getcontext
+
+from harness import expect_shown, read_report, run
 
 getcontext().prec = 60
 
@@ -58,19 +58,11 @@ def settle(circuits):
     return loads
 
 
-def expect_shown(cell, value, places):
-    assert abs(Decimal(cell.strip("~%")) - value) <= 0.51 * 10**-places, (cell, value)
-
-
 lines = ["link,overflow,module,price,target,0,1"]
 for name, onto, module, target, traffic in LINKS:
     lines.append(f"{name},{onto},{module},1,{target}," + ",".join(map(str, traffic)))
 
-report = subprocess.check_output([os.environ["PROGRAM"], "-b"], input="\n".join(lines), text=True)
-sizes, outages = (
-    {line.split()[0]: line.split()[1:] for line in table.splitlines()[2:]}
-    for table in report.split("\n\n")[1:3]
-)
+_, sizes, outages, _ = read_report(run(["-b"], "\n".join(lines)))
 
 circuits = {name: int(cells[4]) for name, cells in sizes.items()}
 usual = settle(circuits)

@@ -1,8 +1,7 @@
 #!/usr/bin/env python3
 # Runs the built program, with all its shortcuts, on links of up to a billion erlangs. Checks each
 # size and outage against a sum of Poisson terms, which shares nothing with the recurrence.
-import os
-import subprocess
+from harness import expect_shown, read_report, run
 
 # Feeders come first. Some hours are too close for an F32 to tell apart, and one is quiet.
 LINKS = [
@@ -27,21 +26,11 @@ def overflow(circuits, load):
     return load * blocking(circuits, load)
 
 
-def expect_shown(cell, value, places):
-    assert abs(float(cell.strip("~%")) - value) <= 0.51 * 10**-places, (cell, value)
-
-
 lines = ["link,overflow,module,price,target,0,1,2,3"]
 for name, onto, module, target, traffic in LINKS:
     lines.append(f"{name},{onto},{module},1,{target:.9f}," + ",".join(map(str, traffic)))
 
-report = subprocess.run(
-    [os.environ["PROGRAM"]], input="\n".join(lines), capture_output=True, text=True, check=True
-).stdout
-sizes, outages = (
-    {line.split()[0]: line.split()[1:] for line in table.splitlines()[2:]}
-    for table in report.split("\n\n")[1:3]
-)
+_, sizes, outages, _ = read_report(run([], "\n".join(lines)))
 
 circuits, loads = {}, {link[0]: link[4] for link in LINKS}
 for name, onto, module, target, _ in LINKS:

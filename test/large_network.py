@@ -1,9 +1,9 @@
 #!/usr/bin/env python3
 # Runs the built program, and so this processor's real vector instructions, on 5,000 links and 24
 # hours. Checks every size that it prints, and a sample of outages, against the textbook recurrence.
-import os
 import random
-import subprocess
+
+from harness import expect_shown, read_report, run
 
 LINKS, HOURS = 5000, 24
 
@@ -13,10 +13,6 @@ def blocking(circuits, load):
     for n in range(1, circuits + 1):
         share = load * share / (n + load * share)
     return share
-
-
-def expect_shown(cell, value, places):
-    assert abs(float(cell.strip("~%")) - value) <= 0.5001 * 10**-places, (cell, value)
 
 
 # A link only overflows onto one with a lower number. The file lists them in random order.
@@ -32,19 +28,12 @@ for i in rng.sample(range(LINKS), LINKS):
     onto = "" if overflow[i] is None else overflow[i]
     lines.append(f"{i},{onto},{module[i]},12.50,{target[i]}," + ",".join(map(str, loads[i])))
 
-report = subprocess.run(
-    [os.environ["PROGRAM"]], input="\n".join(lines), capture_output=True, text=True, check=True
-).stdout
-summary, sizes, outages, note = report.split("\n\n")
-sizes, outages = (
-    {int(line.split()[0]): line.split()[1:] for line in table.splitlines()[2:]}
-    for table in (sizes, outages)
-)
+summary, sizes, outages, note = read_report(run([], "\n".join(lines)))
 assert len(sizes) == len(outages) == LINKS and "approximate" in note
 
 circuits = [0] * LINKS
 for i in reversed(range(LINKS)):
-    _, modules, _, _, count, cost, busiest, erlangs, blocked, _ = sizes[i]
+    _, modules, _, _, count, cost, busiest, erlangs, blocked, _ = sizes[str(i)]
     circuits[i] = int(count)
     shares = [blocking(circuits[i], load) for load in loads[i]]
     peak = max(loads[i])
@@ -71,6 +60,7 @@ for lost in range(0, LINKS, 50):
         ]
         i = overflow[i]
 
-    expect_shown(outages[lost][0], sum(extra), 2)
-    expect_shown(outages[lost][2], max(extra), 2)
-    assert int(outages[lost][3]) == over_target, lost
+    total, _, erlangs, links_over_target, _, _ = outages[str(lost)]
+    expect_shown(total, sum(extra), 2)
+    expect_shown(erlangs, max(extra), 2)
+    assert int(links_over_target) == over_target, lost

@@ -3,12 +3,11 @@
 # input and against the report with the same options.
 import csv
 import io
-import os
 import re
-import subprocess
-import sys
 from decimal import Decimal
 from pathlib import Path
+
+from harness import national_network, read_report, run
 
 FORMS = {
     "modules": r"\d+",
@@ -22,25 +21,20 @@ FORMS = {
     "target": r"0\.\d*[1-9]",
 }
 
-
-def output(*command):
-    return subprocess.run(command, stdout=subprocess.PIPE, check=True).stdout.decode()
-
-
-network = output(sys.executable, Path(__file__).parent / "../bench/national.py")
+network = national_network(100_000)
 Path("national.csv").write_text(network)
 routes = [line.split(",", 2)[:2] for line in network.splitlines()[1:]]
 fed = {onto for _, onto in routes}
 
 for options in [], ["--bursts", "--target", "0.003"]:
-    command = [os.environ["PROGRAM"], "national.csv", *options]
-    summary, sizes, _, _ = output(*command).split("\n\n")
-    headings, *cells = csv.reader(io.StringIO(output(*command, "--csv")), strict=True)
+    arguments = ["national.csv", *options]
+    summary, sizes, _, _ = read_report(run(arguments))
+    headings, *cells = csv.reader(io.StringIO(run([*arguments, "--csv"])), strict=True)
     rows = [dict(zip(headings, row, strict=True)) for row in cells]
     assert [[row["link"], row["overflow"]] for row in rows] == routes
 
-    for row, line in zip(rows, sizes.splitlines()[2:], strict=True):
-        shown = dict(zip(headings, line.replace(" x ", " ").split()))
+    for row, (link, words) in zip(rows, sizes.items(), strict=True):
+        shown = dict(zip(headings, [link, *(word for word in words if word != "x")]))
         assert all(row[column] == shown[column] for column in ("link", "circuits", "cost")), row
         assert all(re.fullmatch(FORMS[column], row[column]) for column in FORMS.keys() & row), row
         assert Decimal(row["blocking"]) <= Decimal(row["target"]), row
