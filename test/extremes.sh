@@ -1,5 +1,5 @@
 #!/bin/sh
-# Runs the built program on the heaviest load that it accepts, a slip, a long route and a full disk.
+# Runs the built program on the heaviest load that it accepts, a long route and a full disk.
 set -eu
 
 header=link,overflow,module,price,target,noon
@@ -11,15 +11,6 @@ grep -q '^Circuits  *990,000,099$' out
 # Even so large a number is bare in the CSV.
 printf '%s\nhuge,,1,1,0.01,1e9\n' "$header" | "$PROGRAM" --csv > out
 grep -qx 'huge,,990000099,1,990000099,990000099.00,noon,1000000000.00,0.010000000,0.01,' out
-
-# One hour of the hub's has ten million erlangs, and 5,000 links overflow onto it.
-awk 'BEGIN {
-  printf "link,overflow,module,price,target"; for (h = 1; h <= 168; h++) printf "," h
-  printf "\nhub,,30,1,,10000000"; for (h = 2; h <= 168; h++) printf ",1000"
-  for (i = 1; i <= 5000; i++) { printf "\n" i ",hub,30,1,"; for (h = 1; h <= 168; h++) printf ",20" }
-}' > slip.csv
-(ulimit -t 20; "$PROGRAM" slip.csv > out)
-grep -q '^Links  *5,001$' out
 
 # Each link overflows onto the next, and the last onto the link that's named in $1.
 chain() {

@@ -1,5 +1,6 @@
 # What the scripts share: running the built program, and reading its report.
 import os
+import resource
 import subprocess
 import sys
 from collections import namedtuple
@@ -16,9 +17,13 @@ def national_network(links):
 
 
 # Returns what the program prints, with its line breaks as they are. Fails unless it exits with 0.
-def run(arguments, network=""):
+def run(arguments, network="", cpu_seconds=None):
+    def limit_time():
+        if cpu_seconds is not None:
+            resource.setrlimit(resource.RLIMIT_CPU, (cpu_seconds, cpu_seconds))
+
     command = [os.environ["PROGRAM"], *arguments]
-    return subprocess.check_output(command, input=network.encode()).decode()
+    return subprocess.check_output(command, input=network.encode(), preexec_fn=limit_time).decode()
 
 
 # No name may have a space.
