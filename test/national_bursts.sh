@@ -3,13 +3,18 @@
 # the number of cores doesn't change its report.
 set -eu
 
-python3 "$(dirname "$0")/../bench/national.py" > national.csv
-timeout 60 "$PROGRAM" --bursts national.csv > out || {
-  echo "It exited with $?. Only an optimized build meets the time limit, so test with --thorough." >&2
-  exit 1
-}
+# Without --thorough, the program is a development build, which is far too slow for so many links.
+# Only that kind has no .needs file beside it.
+thousands=100
+if [ ! -e "$PROGRAM.needs" ]; then thousands=2; fi
 
-grep -q '^Links  *100,000$' out
+python3 "$(dirname "$0")/../bench/national.py" "${thousands}000" > national.csv
+timeout 60 "$PROGRAM" --bursts national.csv > out
+grep -q "^Links  *$thousands,000\$" out
 grep -q '^For bursts  *+[1-9]' out
 
 STET_CORES=1 "$PROGRAM" --bursts national.csv | cmp - out
+
+if [ "$thousands" != 100 ]; then
+  echo "it passed on 2,000 links, but the time limit for 100,000 needs --thorough" > "$SKIP_FILE"
+fi
