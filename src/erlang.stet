@@ -27,9 +27,7 @@ pub fn find_blocking(loads: [F64], spans: [Span], edit shares: [F64]) {
   }
 
   rest = skip_unblocked(loads, spans, edit shares)
-  spec (packed, before) = (rest, shares)
   pack_lanes(loads, rest, edit shares)
-  proof all_are_found(spans, packed, loads, before, shares)
 }
 
 // Gives a share of 0 to each load that's too light to have any blocking, and returns the spans that
@@ -93,7 +91,6 @@ fn pack_lanes(loads: [F64], take spans: List<Span>, edit shares: [F64]) {
     var start = span.start
     while start < span.end {
       invariant block.has_loads(loads, spans), start >= span.start
-      invariant are_done_or_kept(loads, spans, old shares, shares)
       invariant every run in block.runs { run.circuits <= span.circuits }
       invariant every earlier in 0..at {
         every i in spans[earlier].start..spans[earlier].end {

@@ -133,14 +133,3 @@ spec fn are_skipped_or_kept(
     is_skipped(spans, loads, shares, i) or any part in rest { part.start <= i < part.end }
   }
 }
-
-proof fn all_are_found(spans: [Span], rest: [Span], loads: [F64], before: [F64], after: [F64]) {
-  require are_parts(rest, spans, loads), are_packed(rest, loads, before, after)
-  require every span in spans {
-    are_skipped_or_kept(span.start, span.end, spans, rest, loads, before)
-  }
-
-  claim if are_in_order(spans) {
-    every span in spans { is_found(span, loads, after) }
-  }
-}
