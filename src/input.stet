@@ -151,12 +151,13 @@ inline fn LinkCells.get(self, column: Column) -> Str {
   @text[@starts[Int(column)]..@starts[Int(column) + 1] - 1].trim()
 }
 
-// Whether the hours that are kept at `at` are those in the cells of the row at `start`.
+// Whether the hours that are kept at `at` are the cells after the first five of the row at `start`.
+// It doesn't use `first_hour`, so that a slip there fails a proof.
 spec fn has_row(kept: Traffic, at: Location, text: [u8], start: Int) -> Bool {
   kept.has(at)
-    and cell_start(text, start, first_hour + kept.hour_count) == text.size + 1
+    and cell_start(text, start, 5 + kept.hour_count) == text.size + 1
     and every hour in 0..kept.hour_count {
-      plain_value(text, cell_start(text, start, first_hour + hour)) is some(count)
+      plain_value(text, cell_start(text, start, 5 + hour)) is some(count)
         and 0 <= count <= u32.max_value()
         and identical(kept.erlangs(at, hour), from_hundredths(u32(count), at))
     }
